@@ -1,0 +1,46 @@
+// What a technician declares about a firmware image before sending it.
+import arrays
+import codec
+
+// A version such as 1.10.0. Versions are compared by their numbers, so that comes after 1.9.0.
+pub data Version { major: u32, minor: u32, patch: u32 }
+pub Version is Ordered
+
+pub Version is Shown {
+  fn text(self) -> Text { "{@major}.{@minor}.{@patch}" }
+}
+
+pub Version is FromText {
+  misfit = "must be three numbers, as in 1.4.0"
+
+  fn read(text: Str) -> Version? {
+    [major, minor, patch] = text.split('.').list() else return none
+    Version {
+      major: try read_part(major),
+      minor: try read_part(minor),
+      patch: try read_part(patch),
+    }
+  }
+}
+
+fn read_part(digits: Str) -> u32? { u32.of(try digits.to_u64()) }
+
+// A SHA-256 digest, which is written in hex.
+pub data Checksum { bytes: [u8; 32] }
+
+pub Checksum is Shown {
+  fn text(self) -> Text { codec.hex(@bytes) }
+}
+
+pub Checksum is FromText {
+  misfit = "must be 64 hex digits"
+
+  fn read(text: Str) -> Checksum? {
+    bytes: [u8; 32]? = arrays.from_list(try codec.from_hex(text))
+    Checksum { bytes: try bytes }
+  }
+}
+
+pub type ImageSize = Size where 1 <= it
+
+pub data Image { version: Version, size: ImageSize, sha256: Checksum }
