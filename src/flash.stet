@@ -1,0 +1,106 @@
+// One transfer of an image, a chunk at a time. The bytes are hashed as they arrive, and not kept.
+import sha256 { Sha256, sha256_of }
+import server/store
+import ./image { Checksum, Image }
+
+// Chunks are numbered from 0, and `offset` is the position of this one's first byte in the image.
+pub data Chunk { number: Int, offset: Int, bytes: [u8] }
+
+pub type ChunkRefusal = out_of_order(next_chunk: Size, next_offset: Size) | empty | past_end
+
+pub type Flash {
+  pub readonly image: Image,
+  pub readonly started: Moment,
+  pub readonly chunks: Size,    // how many have been accepted
+  pub readonly received: Size,  // how many bytes those held
+  saved_hash: [u8; 106],
+}
+  claim @chunks <= @received <= @image.size
+
+pub Flash is store.Row
+
+// True if the chunks that have been accepted, joined in order, are exactly `bytes`.
+pub spec fn Flash.has_received(self, bytes: [u8]) -> Bool {
+  @received == bytes.size
+    and any hash: Sha256 { hash.has_input(bytes) and hash.is_saved_in(@saved_hash) }
+}
+
+pub fn Flash.new(image: Image, now: Moment) -> Flash {
+  claim result.image == image and result.chunks == 0 and result.has_received([])
+
+  Flash { image, started: now, chunks: 0, received: 0, saved_hash: Sha256.new().save_state() }
+}
+
+// True if this chunk is the next one, starts where the last one ended, and fits in the image.
+pub spec fn Flash.is_continued_by(self, chunk: Chunk) -> Bool {
+  chunk.number == @chunks
+    and chunk.offset == @received
+    and chunk.offset < chunk.offset + chunk.bytes.size <= @image.size
+}
+
+pub fn Flash.add(edit self, chunk: Chunk) {
+  claim succeeds == (old self).is_continued_by(chunk)
+  claim if fails { identical(self, old self) }
+  claim @image == old @image and @started == old @started
+  claim if succeeds {
+    @chunks == chunk.number + 1 and @received == chunk.offset + chunk.bytes.size
+  }
+
+  // No byte is skipped, repeated or reordered on its way to the checksum.
+  claim every earlier: [u8] {
+    if succeeds and (old self).has_received(earlier) { @has_received(earlier + chunk.bytes) }
+  }
+
+  if chunk.number != @chunks or chunk.offset != @received {
+    fail ChunkRefusal.out_of_order(next_chunk: @chunks, next_offset: @received)
+  }
+
+  if chunk.bytes.is_empty() { fail ChunkRefusal.empty }
+  if chunk.bytes.size > @image.size - @received { fail ChunkRefusal.past_end }
+
+  var hash = @hash()
+  spec earlier_hash = hash
+  hash.add(chunk.bytes)
+  prove every earlier: [u8] {
+    if @has_received(earlier) { hash.has_input(earlier + chunk.bytes) }
+  } by {
+    hash.add_appends_input(earlier_hash, earlier, chunk.bytes)
+  }
+
+  @saved_hash = hash.save_state()
+  @received += chunk.bytes.size
+  @chunks += 1
+}
+
+pub fn Flash.is_complete(self) -> Bool { @received == @image.size }
+
+// The checksum of what has arrived so far.
+pub fn Flash.checksum(self) -> Checksum {
+  claim every bytes: [u8] {
+    if @has_received(bytes) { result.bytes == sha256_of(bytes) }
+  }
+
+  hash = @hash()
+  prove every bytes: [u8] {
+    if @has_received(bytes) { hash.digest_spec() == sha256_of(bytes) }
+  } by {
+    hash.digest_matches_spec(bytes)
+  }
+
+  Checksum { bytes: hash.digest() }
+}
+
+fn Flash.hash(self) -> Sha256 {
+  claim every bytes: [u8] {
+    if @has_received(bytes) { result.has_input(bytes) }
+  }
+
+  hash = Sha256.restore_state(@saved_hash) else panic("only save_state writes saved_hash")
+  prove every saved: Sha256, bytes: [u8] {
+    if saved.has_input(bytes) and saved.is_saved_in(@saved_hash) { hash.has_input(bytes) }
+  } by {
+    hash.restore_inverts_save(saved, @saved_hash, bytes)
+  }
+
+  hash
+}
