@@ -1,5 +1,11 @@
-// One device on the bus.
+// One device on the bus, and all that can happen to it.
+//
+// A flash is kept apart from the device's image, and only replaces it once it's verified. So to
+// roll back is to drop the flash, and there's no moment at which the image is a partial one.
+import sha256 { sha256_of }
 import server/store
+import ./flash { Chunk, Flash }
+import ./image { Image }
 
 const name_characters = ascii_set("abcdefghijklmnopqrstuvwxyz0123456789-_")
 
@@ -8,7 +14,130 @@ pub type Name = Text
   where 1 <= it.size <= 64 and it.bytes.all(byte => name_characters.has(byte)),
     "must be 1 to 64 lower-case letters, digits, - or _"
 
-pub type Device { pub readonly model: Name }
+// There's room for one flash, and none on a device that's detached.
+pub type Activity = detached | idle | flashing(Flash)
+
+pub type Device {
+  pub readonly model: Name,
+  pub readonly image: Image? = none,  // the last one that was verified
+  pub readonly activity: Activity = :idle,
+  pub readonly last_flash: Size = 0,  // Flashes are numbered from 1, as they start.
+}
+
 pub Device is store.Row
 
-pub fn Device.new(take model: Name) -> Device { Device { model } }
+// Every outcome but `verified` is a rollback.
+pub type Outcome = verified | checksum_mismatch | detached | canceled
+
+// An entry in a device's history. `previous` is the image that it had when the flash started.
+pub data EndedFlash { flash: Flash, outcome: Outcome, ended: Moment, previous: Image? }
+
+pub type DeviceRefusal = detached | already_flashing | not_in_progress
+
+pub fn Device.new(take model: Name) -> Device {
+  claim result.image is none and result.activity is :idle and result.last_flash == 0
+
+  Device { model }
+}
+
+pub fn Device.attach(edit self) {
+  claim if old @activity is :detached {
+    self == Device { ..old self, activity: :idle }
+  } else {
+    self == old self
+  }
+
+  if @activity is :detached { @activity = :idle }
+}
+
+// Returns the flash that was rolled back, if one was in progress.
+pub fn Device.detach(edit self, now: Moment) -> EndedFlash? {
+  claim self == Device { ..old self, activity: :detached }
+  claim (result is not none) == (old @activity is :flashing(_))
+  claim if result is some(entry) { entry.outcome is :detached and entry.previous == @image }
+
+  entry = if @activity is :flashing(flash) { some(@end_flash(flash, :detached, now)) } else { none }
+  @activity = :detached
+  entry
+}
+
+pub fn Device.start_flash(edit self, image: Image, now: Moment) {
+  claim succeeds == (old @activity is :idle)
+  claim if fails { self == old self }
+  claim @image == old @image
+  claim if succeeds {
+    @last_flash == old @last_flash + 1
+      and @activity is :flashing(flash)
+      and flash.image == image
+      and flash.has_received([])
+  }
+
+  match @activity {
+    :detached => fail DeviceRefusal.detached
+    :flashing(_) => fail DeviceRefusal.already_flashing
+    :idle => {}
+  }
+
+  @activity = :flashing(Flash(image, now))
+  @last_flash += 1
+}
+
+// Adds a chunk to flash `number`. If it's the last, the flash ends and is returned.
+pub fn Device.receive(edit self, number: Int, chunk: Chunk, now: Moment) -> EndedFlash? {
+  claim succeeds
+    == (number == old @last_flash
+      and old @activity is :flashing(flash)
+      and flash.is_continued_by(chunk))
+  claim if fails { self == old self }
+
+  // What becomes of the device, in terms of all the bytes that this flash has been sent.
+  claim every earlier: [u8] {
+    if succeeds and old @activity is :flashing(flash) and flash.has_received(earlier) {
+      @is_result_of(old self, flash.image, earlier + chunk.bytes)
+    }
+  }
+
+  var flash = @flash_in_progress(number)
+  flash.add(chunk)
+  if not flash.is_complete() {
+    @activity = :flashing(flash)
+    return none
+  }
+
+  @end_flash(flash, if flash.matches_checksum() { :verified } else { :checksum_mismatch }, now)
+}
+
+// True if this is what the device `was` should become, once it's been sent `bytes` of `image`.
+spec fn Device.is_result_of(self, was: Device, image: Image, bytes: [u8]) -> Bool {
+  if bytes.size < image.size {
+    @image == was.image
+      and @activity is :flashing(flash)
+      and flash.image == image
+      and flash.has_received(bytes)
+  } else if bytes.size == image.size and sha256_of(bytes) == image.sha256.bytes {
+    @image == some(image) and @activity is :idle
+  } else {
+    @image == was.image and @activity is :idle
+  }
+}
+
+pub fn Device.cancel_flash(edit self, number: Int, now: Moment) -> EndedFlash {
+  claim succeeds == (number == old @last_flash and old @activity is :flashing(_))
+  claim self == if succeeds { Device { ..old self, activity: :idle } } else { old self }
+
+  @end_flash(@flash_in_progress(number), :canceled, now)
+}
+
+// Callers name their flash, so that a late request for an earlier one can't touch this one.
+fn Device.flash_in_progress(self, number: Int) -> Flash {
+  :flashing(flash) = @activity else fail DeviceRefusal.not_in_progress
+  if number != @last_flash { fail DeviceRefusal.not_in_progress }
+  flash
+}
+
+fn Device.end_flash(edit self, flash: Flash, outcome: Outcome, now: Moment) -> EndedFlash {
+  entry = EndedFlash { flash, outcome, ended: now, previous: @image }
+  if outcome is :verified { @image = flash.image }
+  @activity = :idle
+  entry
+}

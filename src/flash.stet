@@ -74,8 +74,16 @@ pub fn Flash.add(edit self, chunk: Chunk) {
 
 pub fn Flash.is_complete(self) -> Bool { @received == @image.size }
 
+pub fn Flash.matches_checksum(self) -> Bool {
+  claim every bytes: [u8] {
+    if @has_received(bytes) { result == (sha256_of(bytes) == @image.sha256.bytes) }
+  }
+
+  @checksum() == @image.sha256
+}
+
 // The checksum of what has arrived so far.
-pub fn Flash.checksum(self) -> Checksum {
+fn Flash.checksum(self) -> Checksum {
   claim every bytes: [u8] {
     if @has_received(bytes) { result.bytes == sha256_of(bytes) }
   }
