@@ -4,12 +4,75 @@ import json { Json }
 import server/http { Anyone, Created, NoLimit, Reply, Request, Response }
 import server/rules
 import server/verbs { Verbs }
-import ./device { Device, Name }
-import ./state { database }
+import ./device { Device, DeviceRefusal, EndedFlash, Name, Outcome }
+import ./flash { Chunk, ChunkRefusal, Flash }
+import ./image { Image }
+import ./state { database, State }
 
-pub fn add_routes(edit router: http.Router<()>) { router.write("POST /api/devices", register) }
+const max_chunk_size = 1 << 20
 
-data DeviceReply is Json { id: Text, model: Text }
+pub fn add_routes(edit router: http.Router<()>) {
+  router.write("POST /api/devices", register)
+  router.read("GET /api/devices/:id", show_device)
+  router.write("POST /api/devices/:id/attach", attach)
+  router.write("POST /api/devices/:id/detach", detach)
+  router.write("POST /api/devices/:id/flashes", start_flash)
+  router.read("GET /api/devices/:id/flashes/:flash", show_flash)
+  router.write("POST /api/devices/:id/flashes/:flash/cancel", cancel_flash)
+  router.with(http.Options { max_body: max_chunk_size }, group => {
+    group.write("PUT /api/devices/:id/flashes/:flash/chunks/:number", receive_chunk)
+  })
+}
+
+data DeviceReply { id: Text, model: Text, status: Text, image: Image?, flash: FlashReply? }
+DeviceReply is Json { writes_null = true }
+
+fn device_reply(id: Str, device: Device) -> DeviceReply {
+  (status, flash) = match device.activity {
+    :detached => ("detached", none)
+    :idle => ("idle", none)
+    :flashing(flash) => ("flashing", some(flash_reply(device.last_flash, flash)))
+  }
+
+  DeviceReply { id, model: device.model, status, image: device.image, flash }
+}
+
+// `chunks` and `received` are also the next chunk's number and offset.
+data FlashReply {
+  number: Int,
+  image: Image,
+  chunks: Int,
+  received: Int,
+  started: Moment,
+  ended: Moment? = none,
+  outcome: Outcome? = none,
+}
+
+FlashReply is Json { writes_null = true }
+
+fn flash_reply(number: Int, flash: Flash) -> FlashReply {
+  FlashReply {
+    number,
+    image: flash.image,
+    chunks: flash.chunks,
+    received: flash.received,
+    started: flash.started,
+  }
+}
+
+fn ended_flash_reply(number: Int, entry: EndedFlash) -> FlashReply {
+  FlashReply { ..flash_reply(number, entry.flash), ended: entry.ended, outcome: entry.outcome }
+}
+
+// Looks up a flash, whether it's in progress or has ended.
+fn find_flash(state: State, id: Name, number: Int) -> FlashReply {
+  device = state.device(id)
+  if device.activity is :flashing(flash) and number == device.last_flash {
+    return flash_reply(number, flash)
+  }
+
+  ended_flash_reply(number, error.found(state.history.get((id, number))))
+}
 
 data NewDevice is Json { id: Name, model: Name }
 
@@ -21,6 +84,96 @@ fn register(_: Anyone<NoLimit>, request: Request, new: NewDevice) -> Response {
 
     device = Device(new.model)
     state.devices.insert(new.id, device)
-    Created(DeviceReply { id: new.id, model: device.model }).respond()
+    Created(device_reply(new.id, device)).respond()
   })
+}
+
+fn show_device(_: Anyone, request: Request, id: Name) -> DeviceReply {
+  database.read(request, state => device_reply(id, state.device(id)))
+}
+
+fn attach(_: Anyone<NoLimit>, request: Request, id: Name) -> Response {
+  database.write(request, rules.no_caller(), (state, _) => {
+    var device = state.device(id)
+    device.attach()
+    state.save_device(id, device, none)
+    http.json_of(200, device_reply(id, device))
+  })
+}
+
+fn detach(_: Anyone<NoLimit>, request: Request, id: Name) -> Response {
+  database.write(request, rules.no_caller(), (state, tx) => {
+    tx.allow_when_full()  // The device is gone whether or not there's room to say so.
+    var device = state.device(id)
+    ended = device.detach(tx.now)
+    state.save_device(id, device, ended)
+    http.json_of(200, device_reply(id, device))
+  })
+}
+
+fn start_flash(_: Anyone<NoLimit>, request: Request, id: Name, image: Image) -> Response {
+  database.write(request, rules.no_caller(), (state, tx) => {
+    var device = state.device(id)
+    device.start_flash(image, tx.now) catch refusal { fail device_error(refusal) }
+    state.save_device(id, device, none)
+    Created(find_flash(state, id, device.last_flash)).respond()
+  })
+}
+
+fn show_flash(_: Anyone, request: Request, id: Name, flash: Size) -> FlashReply {
+  database.read(request, state => find_flash(state, id, flash))
+}
+
+data Position is http.Query { offset: Size }
+
+fn receive_chunk(
+  _: Anyone<NoLimit>,
+  request: Request,
+  id: Name,
+  flash: Size,
+  number: Size,
+  position: Position,
+  body: http.Body,
+) -> Response {
+  chunk = Chunk { number, offset: position.offset, bytes: body.bytes }
+  database.write(request, rules.no_caller(), (state, tx) => {
+    var device = state.device(id)
+    ended = device.receive(flash, chunk, tx.now) catch e {
+      fail match e {
+        DeviceRefusal(refusal) => device_error(refusal)
+        ChunkRefusal(refusal) => chunk_error(refusal)
+      }
+    }
+
+    state.save_device(id, device, ended)
+
+    // A wrong checksum gets 200 too. The chunk was accepted, and a 4xx would undo the rollback.
+    http.json_of(200, find_flash(state, id, flash))
+  })
+}
+
+fn cancel_flash(_: Anyone<NoLimit>, request: Request, id: Name, flash: Size) -> Response {
+  database.write(request, rules.no_caller(), (state, tx) => {
+    var device = state.device(id)
+    ended = device.cancel_flash(flash, tx.now) catch refusal { fail device_error(refusal) }
+    state.save_device(id, device, ended)
+    http.json_of(200, ended_flash_reply(flash, ended))
+  })
+}
+
+fn device_error(refusal: DeviceRefusal) -> error.Error {
+  match refusal {
+    :detached => error.conflict("the device is detached", code: "detached")
+    :already_flashing => error.conflict("a flash is already in progress", code: "already_flashing")
+    :not_in_progress => error.conflict("that flash isn't in progress", code: "not_in_progress")
+  }
+}
+
+fn chunk_error(refusal: ChunkRefusal) -> error.Error {
+  match refusal {
+    :out_of_order(number, offset) =>
+      error.conflict("the next chunk is number {number}, at offset {offset}", code: "out_of_order")
+    :empty => error.bad_request("a chunk can't be empty", code: "empty_chunk")
+    :past_end => error.conflict("the chunk runs past the image's declared size", code: "past_end")
+  }
 }

@@ -1,6 +1,7 @@
 // What a technician declares about a firmware image before sending it.
 import arrays
 import codec
+import json { Json }
 
 // A version such as 1.10.0. Versions are compared by their numbers, so that comes after 1.9.0.
 pub data Version { major: u32, minor: u32, patch: u32 }
@@ -44,3 +45,4 @@ pub Checksum is FromText {
 pub type ImageSize = Size where 1 <= it
 
 pub data Image { version: Version, size: ImageSize, sha256: Checksum }
+pub Image is Json
