@@ -26,9 +26,44 @@ pub fn State.save_device(edit self, id: Name, device: Device, ended: EndedFlash?
 pub State is saved_state.Stored {
   fn rules(before: State, after: State, edit tx: Tx) {
     // A new table won't compile until it's listed here.
-    State { devices, history: _ } = after
+    State { devices, history } = after
+
+    only_verified = devices.all_changes(before.devices, (id, was, now) => {
+      now?.image == was?.image or after.is_on_verified_flash(id)
+    })
+
+    kept_images = tx.keeps_rule("a device's image changes only to a verified one", only_verified)
+    proved require kept_images
+
+    accounted_for = devices.all_changes(before.devices, (id, was, now) => {
+      device = was else return true
+      :flashing(flash) = device.activity else return true
+      history.has((id, device.last_flash))
+        or (now is some(later)
+          and later.last_flash == device.last_flash
+          and later.activity is :flashing(continued)
+          and continued.image == flash.image
+          and continued.received >= flash.received)
+    })
+
+    kept_flashes = tx.keeps_rule("a flash goes on until it's in the history", accounted_for)
+    proved require kept_flashes
+
+    is_fixed = history.all_old_rows(before.history, _ => false)
+    kept_history = tx.keeps_rule("history is never rewritten", is_fixed)
+    proved require kept_history
 
     has_room = devices.size() <= max_devices or devices.size() <= before.devices.size()
     tx.guard_rule("the bus has at most 10,000 devices", has_room, message: "The bus is full.")
   }
+}
+
+// True if the device is on the image of its last flash, and that arrived whole and intact.
+fn State.is_on_verified_flash(self, id: Name) -> Bool {
+  device = @devices.get(id) else return false
+  entry = @history.get((id, device.last_flash)) else return false
+  entry.outcome is :verified
+    and entry.flash.is_complete()
+    and entry.flash.matches_checksum()
+    and device.image == some(entry.flash.image)
 }
