@@ -1,5 +1,6 @@
 // These tests run the real server on a simulated network, disk and clock.
 import json
+import tasks
 import server/scenarios { Reply, anonymous, kill, start }
 import ./helpers { image_of }
 
@@ -119,5 +120,71 @@ test "an image needs a version, a size of at least 1 and a checksum" {
       reply = anonymous().post("/api/devices/v1/flashes", good.replace(from, to))
       expect reply.status() == 400 and reply.text_at("field") == field
     }
+  })
+}
+
+test "of several flashes that start at once, one does" {
+  with_server(() => {
+    _ = register("v1")
+    replies = simulate(only: [], () => tasks.map_index(3, _ => start_flash("v1", "abcd", 1)))
+    expect replies.count(reply => reply.status() == 201) == 1
+    expect replies.count(reply => is_refused(reply, "already_flashing")) == 2
+  })
+}
+
+test "of several copies of a chunk that arrive at once, one is accepted" {
+  with_server(() => {
+    half_flash()
+    replies = simulate(only: [], () => tasks.map_index(3, _ => send_chunk("v1", 2, 1, 2, "c")))
+    expect replies.count(reply => reply.status() == 200) == 1
+    expect send_chunk("v1", 2, 2, 3, "d").text_at("outcome") == "verified"
+  })
+}
+
+// Sends the last chunk of `half_flash` at the same time as the device is unplugged.
+fn race_with_detach() -> (Reply, Reply) {
+  tasks.all(() => send_chunk("v1", 2, 1, 2, "cd"), () => post("v1", "detach"))
+}
+
+fn outcome_and_version() -> (Text, Text) {
+  outcome = anonymous().get("/api/devices/v1/flashes/2").text_at("outcome")
+  (outcome, device("v1").text_at("image.version"))
+}
+
+test "a detach that races the last chunk leaves one whole image or the other" {
+  with_server(() => {
+    half_flash()
+    (chunk, detach) = simulate(only: [], () => race_with_detach())
+    expect detach.text_at("status") == "detached"
+    if chunk.status() == 200 {
+      expect outcome_and_version() == ("verified", "2.0.0")
+    } else {
+      expect is_refused(chunk, "not_in_progress")
+      expect outcome_and_version() == ("detached", "1.0.0")
+    }
+  })
+}
+
+// This runs with a crash, a power loss, a full disk or a failed sync at each write in turn.
+test "whatever fails, what was acknowledged is kept and the image matches the history" {
+  with_server(() => {
+    half_flash()
+    (chunk, detach) = simulate(() => race_with_detach())
+    if detach.end is :status(200) { expect device("v1").text_at("status") == "detached" }
+    if chunk.end is :status(200) { expect outcome_and_version() == ("verified", "2.0.0") }
+
+    expect post("v1", "detach").status() == 200
+    expect outcome_and_version() is ("verified", "2.0.0") | ("detached", "1.0.0")
+  })
+}
+
+test "whatever fails, a chunk that's sent again with its idempotency key counts once" {
+  with_server(() => {
+    half_flash()
+    client = anonymous().with_header("idempotency-key", "k")
+    path = "/api/devices/v1/flashes/2/chunks/1?offset=2"
+    _ = simulate(() => client.call_with_bytes("PUT", path, "c"))
+    expect client.call_with_bytes("PUT", path, "c").int_at("received") == 3
+    expect send_chunk("v1", 2, 2, 3, "d").text_at("outcome") == "verified"
   })
 }
