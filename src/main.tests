@@ -1,7 +1,7 @@
 // These tests run the real server on a simulated network, disk and clock.
 import json
 import tasks
-import server/scenarios { Reply, anonymous, kill, start }
+import server/scenarios { Reply, anonymous, kill, power_loss, start }
 import ./helpers { image_of }
 
 with scenarios
@@ -186,5 +186,121 @@ test "whatever fails, a chunk that's sent again with its idempotency key counts 
     _ = simulate(() => client.call_with_bytes("PUT", path, "c"))
     expect client.call_with_bytes("PUT", path, "c").int_at("received") == 3
     expect send_chunk("v1", 2, 2, 3, "d").text_at("outcome") == "verified"
+  })
+}
+
+type Fault = intact | corrupt | wrong_number | gap | overlap | other_flash
+type ChunkSize = Int where 0 <= it <= 5
+type Step = begin | send(ChunkSize, Fault) | send_well(ChunkSize) | cancel | unplug | plug | crash
+
+// One device as the spec describes it. It keeps the bytes, and compares them in place of a hash.
+data Model {
+  is_attached: Bool = true,
+  installed: Int? = none,      // the number of the last flash that was verified
+  chunks: List<Text>? = none,  // those of the flash in progress
+  outcomes: List<Text> = [],
+}
+
+const firmware = "abcd"
+
+fn Model.flash_number(self) -> Int { @outcomes.size + 1 }
+
+fn Model.end_flash(edit self, outcome: Str) {
+  if @chunks is none { return }
+  if outcome == "verified" { @installed = @flash_number() }
+  @outcomes.push(outcome)
+  @chunks = none
+}
+
+fn Model.send(edit self, size: ChunkSize, fault: Fault) {
+  chunks: List<Text> = @chunks else []
+  sent = chunks.join("")
+  source = if fault is :corrupt { "x".repeat(9) } else { "{firmware}extra" }
+  bytes = source[sent.size..sent.size + size]
+  reply = send_chunk(
+    "v1",
+    @flash_number() + if fault is :other_flash { 1 } else { 0 },
+    chunks.size + if fault is :wrong_number { 1 } else { 0 },
+    sent.size + match fault {
+      :gap => 1
+      :overlap => -1
+      else => 0
+    },
+    bytes,
+  )
+
+  is_due = @chunks is not none and fault is :intact | :corrupt
+  if not is_due or size == 0 or sent.size + size > firmware.size {
+    is_malformed = (fault is :overlap and sent.is_empty()) or (is_due and size == 0)
+    expect reply.status() == if is_malformed { 400 } else { 409 }
+    return
+  }
+
+  expect reply.status() == 200
+  @chunks = chunks + [bytes]
+  if sent.size + size == firmware.size {
+    @end_flash(if sent + bytes == firmware { "verified" } else { "checksum_mismatch" })
+  }
+}
+
+// Takes a step on both the model and the server. Flash n is of version n, to tell images apart.
+fn Model.take_step(edit self, step: Step) {
+  match step {
+    :begin => {
+      may_start = @is_attached and @chunks is none
+      status = start_flash("v1", firmware, u32(@flash_number())).status()
+      expect status == if may_start { 201 } else { 409 }
+      if may_start { @chunks = List<Text>() }
+    }
+    :send(size, fault) => @send(size, fault)
+    :send_well(size) => @send(size, :intact)
+    :cancel => {
+      status = post("v1", "flashes/{@flash_number()}/cancel").status()
+      expect status == if @chunks is none { 409 } else { 200 }
+      @end_flash("canceled")
+    }
+    :unplug => {
+      expect post("v1", "detach").status() == 200
+      @end_flash("detached")
+      @is_attached = false
+    }
+    :plug => {
+      expect post("v1", "attach").status() == 200
+      @is_attached = true
+    }
+    :crash => {
+      power_loss()
+      start([])
+    }
+  }
+}
+
+fn Model.expect_server_agrees(self) {
+  shown = device("v1")
+  expect shown.json_at("image")
+    == if @installed is some(n) { json.encode(image_of(firmware, u32(n))) } else { "null" }
+  if @chunks is some(chunks) {
+    expect shown.int_at("flash.received") == chunks.join("").size
+  } else {
+    expect shown.text_at("status") == if @is_attached { "idle" } else { "detached" }
+  }
+
+  for index, outcome in @outcomes {
+    expect anonymous().get("/api/devices/v1/flashes/{index + 1}").text_at("outcome") == outcome
+  }
+}
+
+test "the server agrees with a plain model" (steps: List<Step>) {
+  set_time_limit(120s)
+  with_server(() => {
+    _ = register("v1")
+    var model = Model {}
+
+    // Start in the middle of a second flash, so that even a short run has something to roll back.
+    opening: List<Step> = [:begin, :send_well(4), :begin, :send_well(2)]
+    for step in opening + steps {
+      model.take_step(step)
+      model.expect_server_agrees()
+    }
   })
 }
