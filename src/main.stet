@@ -9,10 +9,12 @@ import server/config
 import server/http
 import server/saved_state
 import ./api
+import ./device_page
 import ./state { database }
 
 fn add_routes(edit router: http.Router<()>) {
   api.add_routes(edit router)
+  device_page.add_routes(edit router)
   router.health("/healthz", () => true)
 }
 

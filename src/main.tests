@@ -304,3 +304,45 @@ test "the server agrees with a plain model" (steps: List<Step>) {
     }
   })
 }
+
+fn page(path: Str) -> Text {
+  reply = anonymous().get(path)
+  expect reply.status() == 200
+  copy reply.body
+}
+
+test "a device's page shows its image, its progress, and its updates and rollbacks" {
+  with_server(() => {
+    half_flash()
+    during = page("/devices/v1")
+    expect during.contains("<strong>1.0.0</strong>, 8 bytes, verified")
+    expect during.contains("Flash 2, to <strong>2.0.0</strong>, started 2027-03-01 09:00:00 UTC")
+    expect during.contains("50%: 2 of 4 bytes, in 1 chunk")
+    expect during.contains("Updated from no firmware")
+
+    _ = post("v1", "detach")
+    after = page("/devices/v1")
+    expect after.contains("Model valve, detached") and not after.contains("<progress")
+    expect after.contains("<strong>1.0.0</strong>, 8 bytes, verified")
+    expect after.contains("Rolled back to 1.0.0: detached")
+    expect anonymous().get("/devices/v2").status() == 404
+  })
+}
+
+// The address of the link that has this label.
+fn link(html: Str, label: Str) -> Text {
+  before = html.cut_text("'>{label}</a>").0
+  before.cut_last('\'').1?.replace("&amp;", "&") else panic("there's no such link")
+}
+
+test "a long history comes in pages, newest first, without another device's" {
+  with_server(() => {
+    for id in ["v1", "v10"] { _ = register(id) }
+    install("v10", 99)
+    for major in 1..=51 { install("v1", u32(major)) }
+    first = page("/devices/v1")
+    expect first.count("Updated from") == 50 and first.contains("Updated from 50.0.0")
+    second = page(link(first, "Older flashes"))
+    expect second.count("Updated from") == 1 and second.contains("Updated from no firmware")
+  })
+}

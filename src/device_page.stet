@@ -1,0 +1,106 @@
+// A device's page, with its image, any flash in progress and its history.
+import markup
+import server/http { Anyone, Request, Response }
+import server/verbs { Verbs }
+import ./device { Activity, Device, EndedFlash, Name, Outcome }
+import ./flash { Flash }
+import ./image { Image }
+import ./layout { firmware_name, percent_done }
+import ./state { database }
+
+const history_page_size = 50
+
+pub fn add_routes(edit router: http.Router<()>) { router.read("GET /devices/:id", show) }
+
+data Wanted is http.Query { from: Text = "" }
+
+fn show(_: Anyone, request: Request, id: Name, wanted: Wanted) -> Response {
+  content: Html = database.read(request, state => {
+    device = state.device(id)
+    newest_first = state.history.all().under(id).reversed()
+    history = newest_first.page(wanted.from, history_page_size, ((_, number), entry) => {
+      some(history_row(number, entry))
+    })
+
+    connection = if device.activity is :detached { "detached" } else { "attached" }
+    """
+      <h1>{id}</h1>
+      <p>Model {device.model}, {connection}</p>
+      <h2>Current image</h2>
+      {current_image(device.image)}
+      <h2>Flash in progress</h2>
+      {progress(device)}
+      <h2>History</h2>
+      {history_table(id, history.items, history.next)}
+      """
+  })
+
+  layout.respond(id, content)
+}
+
+fn current_image(image: Image?) -> Html {
+  installed = image else return "<p>No image has been verified on this device.</p>"
+  """
+    <p><strong>{installed.version.text()}</strong>, {bytes(installed.size)}, verified</p>
+    <p>SHA-256 <code>{installed.sha256.text()}</code></p>
+    """
+}
+
+fn progress(device: Device) -> Html {
+  :flashing(flash) = device.activity else return "<p>None.</p>"
+  """
+    <p>Flash {device.last_flash}, to <strong>{flash.image.version.text()}</strong>, started {when(flash.started)}</p>
+    <progress aria-label="Bytes received" value="{flash.received}" max="{flash.image.size}"></progress>
+    <p>{percent_done(flash)}%: {amount_received(flash)}, in {flash.chunks.with_noun("chunk", "chunks")}</p>
+    """
+}
+
+fn history_table(id: Str, rows: [Html], next: Str?) -> Html {
+  if rows.is_empty() { return "<p>No updates or rollbacks yet.</p>" }
+  older: Html = if next is some(cursor) {
+    "<p><a href='/devices/{id}?from={cursor}'>Older flashes</a></p>"
+  } else {
+    ""
+  }
+
+  """
+    <table>
+    <tr><th>Flash</th><th>Ended</th><th>Version</th><th>Received</th><th>Result</th></tr>
+    {rows}
+    </table>
+    {older}
+    """
+}
+
+fn history_row(number: Int, entry: EndedFlash) -> Html {
+  previous = firmware_name(entry.previous)
+  result: Html = match entry.outcome {
+    :verified => "<span class='good'>Updated from {previous}</span>"
+    :checksum_mismatch => rollback(previous, "wrong checksum")
+    :detached => rollback(previous, "detached")
+    :canceled => rollback(previous, "canceled")
+  }
+
+  """
+    <tr><td>{number}</td><td>{when(entry.ended)}</td><td>{entry.flash.image.version.text()}</td>
+    <td>{amount_received(entry.flash)}</td><td>{result}</td></tr>
+    """
+}
+
+fn rollback(restored: Str, reason: Str) -> Html {
+  "<span class='warn'>Rolled back to {restored}: {reason}</span>"
+}
+
+fn amount_received(flash: Flash) -> Text {
+  "{flash.received.with_commas()} of {bytes(flash.image.size)}"
+}
+
+fn bytes(count: Int) -> Text {
+  "{count.with_commas()} {if count == 1 { "byte" } else { "bytes" }}"
+}
+
+// As in "2027-03-01 09:00:00 UTC".
+fn when(moment: Moment) -> Text {
+  timestamp = "{moment}".replace("T", " ")
+  "{timestamp.cut('.').0} UTC"
+}
