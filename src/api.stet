@@ -83,7 +83,7 @@ fn register(_: Anyone<NoLimit>, request: Request, new: NewDevice) -> Response {
     }
 
     device = Device(new.model)
-    state.devices.insert(new.id, device)
+    state.save_device(new.id, device, none)
     Created(device_reply(new.id, device)).respond()
   })
 }

@@ -1,6 +1,8 @@
 // A device's page, with its image, any flash in progress and its history.
+import error
 import markup
 import server/http { Anyone, Request, Response }
+import server/updates
 import server/verbs { Verbs }
 import ./device { Activity, Device, EndedFlash, Name, Outcome }
 import ./flash { Flash }
@@ -10,7 +12,16 @@ import ./state { database }
 
 const history_page_size = 50
 
-pub fn add_routes(edit router: http.Router<()>) { router.read("GET /devices/:id", show) }
+pub fn add_routes(edit router: http.Router<()>) {
+  router.read("GET /devices/:id", show)
+  router.stream("GET /devices/:id/events", watch)
+}
+
+fn watch(_: Anyone, edit out: http.Stream, request: Request, id: Name) {
+  updates.notify_on_change(request, "", edit out, () => {
+    some(error.found(database.state().revisions.get(id)))
+  })
+}
 
 data Wanted is http.Query { from: Text = "" }
 
@@ -35,7 +46,7 @@ fn show(_: Anyone, request: Request, id: Name, wanted: Wanted) -> Response {
       """
   })
 
-  layout.respond(id, content)
+  layout.respond(id, "/devices/{id}/events", content)
 }
 
 fn current_image(image: Image?) -> Html {

@@ -1,13 +1,20 @@
 // What the pages have in common.
 import markup
-import server/http
+import server/http { Anyone }
 import server/page
+import server/verbs { Verbs }
 import ./flash { Flash }
 import ./image { Image }
 
 const style: Html = embed "style.html"
+const script: Literal = embed "live.js"
 
-pub fn respond(title: Str, content: Html) -> http.Response {
+pub fn add_routes(edit router: http.Router<()>) {
+  router.read("GET /live.js", (_: Anyone) => http.asset("text/javascript; charset=utf-8", script))
+}
+
+// Returns a page that refreshes its content whenever the stream at `events` says it has changed.
+pub fn respond(title: Str, events: Href, content: Html) -> http.Response {
   page.html(200, """
     <!doctype html>
     <html lang="en">
@@ -16,8 +23,11 @@ pub fn respond(title: Str, content: Html) -> http.Response {
     <meta name="viewport" content="width=device-width, initial-scale=1">
     <title>{title}</title>
     {style}
+    <link id="events" rel="alternate" type="text/event-stream" href="{events}">
+    <script type="module" src="/live.js"></script>
     </head>
     <body>
+    <p id="offline" class="warn" role="status" hidden>Reconnecting. This page may be out of date.</p>
     <main>{content}</main>
     </body>
     </html>

@@ -1,7 +1,7 @@
 // These tests run the real server on a simulated network, disk and clock.
 import json
 import tasks
-import server/scenarios { Reply, anonymous, kill, power_loss, start }
+import server/scenarios { OpenStream, Reply, anonymous, kill, power_loss, start }
 import ./helpers { image_of }
 
 with scenarios
@@ -344,5 +344,30 @@ test "a long history comes in pages, newest first, without another device's" {
     expect first.count("Updated from") == 50 and first.contains("Updated from 50.0.0")
     second = page(link(first, "Older flashes"))
     expect second.count("Updated from") == 1 and second.contains("Updated from no firmware")
+  })
+}
+
+fn is_told(live: OpenStream) -> Bool { not live.read_for(2s).is_empty() }
+
+test "a device's page is told of each change to that device, and of no other" {
+  with_server(() => {
+    half_flash()
+    expect page("/devices/v1").contains(`href="/devices/v1/events"`)
+    expect page("/live.js").contains("EventSource")
+    live = anonymous().stream("/devices/v1/events")
+    expect is_told(live)
+
+    _ = register("v2")
+    install("v2", 1)
+    expect not is_told(live)
+
+    _ = send_chunk("v1", 2, 1, 2, "c")
+    expect is_told(live)
+    for action in ["detach", "attach"] {
+      _ = post("v1", action)
+      expect is_told(live)
+    }
+
+    expect anonymous().stream("/devices/v3/events").response.status() == 404
   })
 }

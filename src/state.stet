@@ -9,6 +9,8 @@ pub const max_devices = 10_000
 pub type State {
   pub devices: store.Table<Name, Device> = store.Table(),
   pub history: store.Table<(Name, Int), EndedFlash> = store.Table(),  // by device and flash number
+  // How often each device has been saved, which tells its open pages when to refresh.
+  pub revisions: store.Table<Name, Int> = store.Table(),
 }
 
 pub State is store.Tables
@@ -21,12 +23,13 @@ pub fn State.device(self, id: Name) -> Device { error.found(@devices.get(id)) }
 pub fn State.save_device(edit self, id: Name, device: Device, ended: EndedFlash?) {
   if ended is some(entry) { @history.insert((id, device.last_flash), entry) }
   @devices.put(id, device)
+  @revisions.put(id, (@revisions.get(id) else 0) + 1)
 }
 
 pub State is saved_state.Stored {
   fn rules(before: State, after: State, edit tx: Tx) {
     // A new table won't compile until it's listed here.
-    State { devices, history } = after
+    State { devices, history, revisions: _ } = after
 
     only_verified = devices.all_changes(before.devices, (id, was, now) => {
       now?.image == was?.image or after.is_on_verified_flash(id)
