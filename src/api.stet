@@ -6,12 +6,14 @@ import server/rules
 import server/verbs { Verbs }
 import ./device { Device, DeviceRefusal, EndedFlash, Name, Outcome }
 import ./flash { Chunk, ChunkRefusal, Flash }
-import ./image { Image }
+import ./image { Image, Version }
 import ./state { database, State }
+import ./survey { survey }
 
 const max_chunk_size = 1 << 20
 
 pub fn add_routes(edit router: http.Router<()>) {
+  router.read("GET /api/devices", list_devices)
   router.write("POST /api/devices", register)
   router.read("GET /api/devices/:id", show_device)
   router.write("POST /api/devices/:id/attach", attach)
@@ -72,6 +74,24 @@ fn find_flash(state: State, id: Name, number: Int) -> FlashReply {
   }
 
   ended_flash_reply(number, error.found(state.history.get((id, number))))
+}
+
+data StandingReply { device: DeviceReply, newest: Version?, is_old: Bool }
+StandingReply is Json { writes_null = true }
+
+data BusReply is Json { devices: List<StandingReply> }
+
+data Filter is http.Query { only_old: Bool = false }
+
+fn list_devices(_: Anyone, request: Request, filter: Filter) -> BusReply {
+  database.read(request, state => {
+    wanted = survey(state.devices.all().to_list()).filter(it => it.is_old or not filter.only_old)
+    devices = wanted.map(it => {
+      StandingReply { device: device_reply(it.id, it.device), newest: it.newest, is_old: it.is_old }
+    })
+
+    BusReply { devices }
+  })
 }
 
 data NewDevice is Json { id: Name, model: Name }

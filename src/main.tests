@@ -371,3 +371,21 @@ test "a device's page is told of each change to that device, and of no other" {
     expect anonymous().stream("/devices/v3/events").response.status() == 404
   })
 }
+
+test "the bus's list says which devices are old, until they catch up or the release is undone" {
+  with_server(() => {
+    for (id, major) in [("v1", u32(1)), ("v2", 2)] {
+      _ = register(id)
+      install(id, major)
+    }
+
+    expect anonymous().get("/api/devices").int_at("devices.size") == 2
+    behind = anonymous().get("/api/devices?only_old=true")
+    expect behind.int_at("devices.size") == 1 and behind.text_at("devices.0.device.id") == "v1"
+    expect behind.text_at("devices.0.newest") == "2.0.0"
+
+    (id, major) = each(("v1", u32(2)), ("v2", u32(1)))
+    install(id, major)
+    expect anonymous().get("/api/devices?only_old=true").int_at("devices.size") == 0
+  })
+}
