@@ -35,6 +35,7 @@ fn show(_: Anyone, request: Request, id: Name, wanted: Wanted) -> Response {
 
     connection = if device.activity is :detached { "detached" } else { "attached" }
     """
+      <p><a href="/">All devices</a></p>
       <h1>{id}</h1>
       <p>Model {device.model}, {connection}</p>
       <h2>Current image</h2>

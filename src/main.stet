@@ -9,12 +9,14 @@ import server/config
 import server/http
 import server/saved_state
 import ./api
+import ./bus_page
 import ./device_page
 import ./layout
 import ./state { database }
 
 fn add_routes(edit router: http.Router<()>) {
   api.add_routes(edit router)
+  bus_page.add_routes(edit router)
   device_page.add_routes(edit router)
   layout.add_routes(edit router)
   router.health("/healthz", () => true)

@@ -389,3 +389,38 @@ test "the bus's list says which devices are old, until they catch up or the rele
     expect anonymous().get("/api/devices?only_old=true").int_at("devices.size") == 0
   })
 }
+
+test "the bus's page shows who is on old firmware, and is told of changes" {
+  with_server(() => {
+    expect page("/").contains("0 of 0 devices")
+    live = anonymous().stream("/events")
+    expect is_told(live) and not is_told(live)
+
+    half_flash()
+    _ = register("v2")
+    _ = register("p1", "pump")
+    install("v2", 3)
+    expect is_told(live)
+
+    all = page("/")
+    expect all.contains("2 of 3 devices") and all.count("Up to date") == 1
+    expect all.contains("Old: newest is 3.0.0</span></td><td>Flashing 2.0.0: 50%")
+    expect all.contains(">Missing<")
+
+    behind = page("/?only_old=true")
+    expect behind.contains("/devices/v1") and behind.contains("/devices/p1")
+    expect not behind.contains("/devices/v2")
+  })
+}
+
+test "a large bus comes in pages, which keep their filter" {
+  with_server(() => {
+    for number in 100..303 { _ = register("v{number}") }
+    install("v302", 1)
+    first = page("/?only_old=true")
+    expect first.contains("202 of 203 devices") and first.count("/devices/") == 200
+    second = page(link(first, "More devices"))
+    expect second.count("/devices/") == 2 and second.contains("/devices/v300")
+    expect not second.contains("More devices")
+  })
+}

@@ -6,11 +6,14 @@ import ./device { Device, EndedFlash, Name }
 
 pub const max_devices = 10_000
 
+// The key of the revision that counts every device's saves. No device can have this id.
+pub const whole_bus = "*"
+
 pub type State {
   pub devices: store.Table<Name, Device> = store.Table(),
   pub history: store.Table<(Name, Int), EndedFlash> = store.Table(),  // by device and flash number
   // How often each device has been saved, which tells its open pages when to refresh.
-  pub revisions: store.Table<Name, Int> = store.Table(),
+  pub revisions: store.Table<Text, Int> = store.Table(),
 }
 
 pub State is store.Tables
@@ -23,8 +26,11 @@ pub fn State.device(self, id: Name) -> Device { error.found(@devices.get(id)) }
 pub fn State.save_device(edit self, id: Name, device: Device, ended: EndedFlash?) {
   if ended is some(entry) { @history.insert((id, device.last_flash), entry) }
   @devices.put(id, device)
-  @revisions.put(id, (@revisions.get(id) else 0) + 1)
+  @revisions.put(id, @revision(id) + 1)
+  @revisions.put(whole_bus, @revision(whole_bus) + 1)
 }
+
+pub fn State.revision(self, key: Str) -> Int { @revisions.get(key) else 0 }
 
 pub State is saved_state.Stored {
   fn rules(before: State, after: State, edit tx: Tx) {
