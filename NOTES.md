@@ -16,3 +16,18 @@
 5. A device never has more than one flash in progress.
 6. Every flash that ends is in its device's history, and history is never rewritten.
 7. What the tracker has acknowledged survives a crash.
+
+## Other rules
+- An id or a model is 1 to 64 lower-case letters, digits, `-` or `_`.
+- The bus has at most 10,000 devices. A device can't be removed, or change its model.
+- A version is three numbers, compared as numbers. An image has from 1 to 2^56 bytes.
+- Any version may be flashed, even the current one or a lower one.
+- A device's flashes are numbered from 1, and a chunk or a cancel for any but the one in progress is
+  refused.
+- A flash that was rolled back can't be resumed. One that's in progress outlasts a restart of the
+  tracker, and never times out.
+- A rollback of a device's first flash leaves it with no firmware.
+- A detach of a detached device, or an attach of an attached one, succeeds and changes nothing. The
+  history has only flashes, and no attaches or detaches of an idle device.
+- A detached device counts like any other in deciding which firmware is old.
+- A page lists 50 flashes, newest first, or 200 devices by id, and links to the rest. Times are UTC.

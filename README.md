@@ -1,6 +1,70 @@
 # Bus Firmware Flash Tracker
 
 An HTTP service that tracks chunked firmware transfers to the devices on a simulated field bus.
+Each device has a live page with its image, its flash in progress and its history, and a supervisor
+has one that shows which devices are on old firmware. A device that's unplugged during a flash goes
+back to its last verified image.
+
+## Running it
 
     stet build
     tmp/main
+
+It listens on 127.0.0.1:8080 and saves its data in data/. Set `HOST`, `PORT` or `DATA` to change
+those. **There are no accounts, so anyone who can reach it can flash or detach any device.**
+
+Register a device, open http://127.0.0.1:8080/devices/valve-1, and watch a file being flashed to it.
+The whole bus is at http://127.0.0.1:8080/.
+
+    curl 127.0.0.1:8080/api/devices --json '{"id": "valve-1", "model": "valve"}'
+    head -c 1000000 /dev/urandom > /tmp/firmware.bin
+    PAUSE=0.3 ./flash.sh valve-1 1.0.0 /tmp/firmware.bin
+
+Then unplug it in the middle of the next flash, which leaves it on 1.0.0:
+
+    PAUSE=0.3 ./flash.sh valve-1 1.1.0 /tmp/firmware.bin &
+    sleep 2; curl -X POST 127.0.0.1:8080/api/devices/valve-1/detach
+
+## The API
+
+| Request | What it does |
+|-|-|
+| `POST /api/devices` | Registers `{"id", "model"}` as an attached device with no firmware |
+| `GET /api/devices` | Lists the devices, each with `is_old`. `?only_old=true` lists just those |
+| `GET /api/devices/ID` | Returns a device's `status`, its `image` and its `flash` in progress |
+| `POST /api/devices/ID/detach` | Unplugs it, and rolls back any flash in progress |
+| `POST /api/devices/ID/attach` | Plugs it in again |
+| `POST /api/devices/ID/flashes` | Starts a flash of `{"version", "size", "sha256"}`, and returns it with its `number` |
+| `PUT /api/devices/ID/flashes/NUMBER/chunks/N?offset=BYTES` | Sends chunk N, counting from 0, as a raw body of up to 1 MiB |
+| `GET /api/devices/ID/flashes/NUMBER` | Returns a flash. Its `chunks` and `received` are the next chunk's N and offset |
+| `POST /api/devices/ID/flashes/NUMBER/cancel` | Gives a flash up, and rolls it back |
+
+The last chunk ends the flash, and gets 200 even if the checksum is wrong, so **read its `outcome`.**
+That's null while a flash is in progress, and then `verified`, `checksum_mismatch`, `detached` or
+`canceled`. A refused request changes nothing, and its `error` says why: `out_of_order`, `past_end`,
+`already_flashing`, `not_in_progress`, `detached` or `id_taken` with 409, or `empty_chunk` with 400.
+A write that's repeated with the same `Idempotency-Key` header gets its first reply again.
+
+## What's proved, and what's tested
+
+Proved, for every input:
+- A flash in progress accepts a chunk exactly when it has the next number, starts where the previous
+  one ended, isn't empty, and stays within the declared size. A refused chunk changes nothing.
+- A flash replaces its device's image exactly when all of its bytes have arrived, and the SHA-256 of
+  its chunks, joined in order, is the declared one.
+- A detach or a cancel ends the flash, and leaves the device on the image that it had.
+- A flash starts exactly when its device is attached and has none in progress.
+- No route saves a device on any image but the one it had or a verified one, drops a flash without
+  an entry in the history, or edits the history. These three are also checked at every save, and
+  their proofs assume that the store's library works as it says.
+- Given the bus's devices, the ones marked as old are exactly those with no firmware, or with a
+  lower version than another of their model.
+
+Only tested:
+- That each route passes on what it was sent and saves the result, which is compared with a plain
+  model.
+- How versions are read and ordered, and what the replies, the history and the pages say.
+- That requests which race keep the rules, and that what was acknowledged survives a crash, a power
+  loss or a failing disk.
+- That an open page is told of each change. The script that then refreshes it, src/live.js, has no
+  automated test.
