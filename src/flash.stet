@@ -88,14 +88,7 @@ fn Flash.checksum(self) -> Checksum {
     if @has_received(bytes) { result.bytes == sha256_of(bytes) }
   }
 
-  hash = @hash()
-  prove every bytes: [u8] {
-    if @has_received(bytes) { hash.digest_spec() == sha256_of(bytes) }
-  } by {
-    hash.digest_matches_spec(bytes)
-  }
-
-  Checksum { bytes: hash.digest() }
+  Checksum { bytes: @hash().digest() }
 }
 
 fn Flash.hash(self) -> Sha256 {
@@ -103,12 +96,5 @@ fn Flash.hash(self) -> Sha256 {
     if @has_received(bytes) { result.has_input(bytes) }
   }
 
-  hash = Sha256.restore_state(@saved_hash) else panic("only save_state writes saved_hash")
-  prove every saved: Sha256, bytes: [u8] {
-    if saved.has_input(bytes) and saved.is_saved_in(@saved_hash) { hash.has_input(bytes) }
-  } by {
-    hash.restore_inverts_save(saved, @saved_hash, bytes)
-  }
-
-  hash
+  Sha256.restore_state(@saved_hash) else panic("only save_state writes saved_hash")
 }

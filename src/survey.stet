@@ -47,9 +47,7 @@ fn newest_versions(bus: [(Name, Device)]) -> Map<Text, Version> {
   claim has_newest_of(result, bus)
 
   var newest = Map<Text, Version>()
-  for at, (_, device) in bus {
-    invariant has_newest_of(newest, bus[..at])
-
+  for (_, device) in bus {
     image = device.image else continue
     if newest.get(device.model) is some(version) and version >= image.version { continue }
     newest[device.model] = image.version
