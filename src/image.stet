@@ -1,5 +1,4 @@
 // What a technician declares about a firmware image before sending it.
-import arrays
 import codec
 import json { Json }
 
@@ -37,8 +36,11 @@ pub Checksum is FromText {
   misfit = "must be 64 hex digits"
 
   fn read(text: Str) -> Checksum? {
-    bytes: [u8; 32]? = arrays.from_list(try codec.from_hex(text))
-    Checksum { bytes: try bytes }
+    decoded = try codec.from_hex(text)
+    if decoded.size != 32 { return none }
+    var bytes: [u8; 32] = [0; 32]
+    for at, byte in decoded { bytes[at] = byte }
+    Checksum { bytes }
   }
 }
 
