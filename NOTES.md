@@ -16,6 +16,8 @@
 5. A device never has more than one flash in progress.
 6. Every flash that ends is in its device's history, and history is never rewritten.
 7. What the tracker has acknowledged survives a crash.
+8. A detach is recorded even when the store is too full for other writes, while its reserve lasts.
+   Past that, it gets 507, changes nothing, and has to be sent again.
 
 ## Other rules
 - An id or a model is 1 to 64 lower-case letters, digits, `-` or `_`.

@@ -1,7 +1,10 @@
 // These tests run the real server on a simulated network, disk and clock.
 import json
+import runtime
 import tasks
-import server/scenarios { OpenStream, Reply, anonymous, kill, power_loss, start }
+import server/scenarios {
+  OpenStream, Reply, anonymous, kill, main_host, power_loss, set_disk_fault, start, wait,
+}
 import ./helpers { image_of }
 
 with scenarios
@@ -186,6 +189,41 @@ test "whatever fails, a chunk that's sent again with its idempotency key counts 
     _ = simulate(() => client.call_with_bytes("PUT", path, "c"))
     expect client.call_with_bytes("PUT", path, "c").int_at("received") == 3
     expect send_chunk("v1", 2, 2, 3, "d").text_at("outcome") == "verified"
+  })
+}
+
+// Leaves no space but the store's own reserve.
+fn fill_disk() {
+  wait(5s)  // The store sets its reserve aside soon after it starts.
+  main_host().edit_disk(disk => disk.free_bytes = 0)
+}
+
+test "a detach is recorded on a full disk, which has no room for a cancel" {
+  with_server(() => {
+    half_flash()
+    fill_disk()
+    expect post("v1", "flashes/2/cancel").status() == 507
+    expect post("v1", "detach").status() == 200
+    power_loss()
+    start([])
+    expect device("v1").text_at("status") == "detached"
+    expect outcome_and_version() == ("detached", "1.0.0")
+  })
+}
+
+test "a detach that can't be saved at all is refused, and works once there's room" {
+  with_server(() => {
+    half_flash()
+    before = copy device("v1").body
+    is_disk = each(true, false)
+    if is_disk { set_disk_fault(:full) } else { runtime.simulate_memory_shortage(true) }
+    expect post("v1", "detach").status() == 507
+    expect device("v1").body == before
+
+    if is_disk { set_disk_fault(:ok) } else { runtime.simulate_memory_shortage(false) }
+    wait(10s)
+    expect post("v1", "detach").status() == 200
+    expect outcome_and_version() == ("detached", "1.0.0")
   })
 }
 
