@@ -3,7 +3,8 @@ import json
 import runtime
 import tasks
 import server/scenarios {
-  OpenStream, Reply, anonymous, kill, main_host, power_loss, set_disk_fault, start, wait,
+  OpenStream, Reply, anonymous, kill, main_host, power_loss, set_disk_fault, start, stored_rows,
+  wait,
 }
 import ./helpers { image_of }
 
@@ -208,6 +209,19 @@ test "a detach is recorded on a full disk, which has no room for a cancel" {
     start([])
     expect device("v1").text_at("status") == "detached"
     expect outcome_and_version() == ("detached", "1.0.0")
+  })
+}
+
+// If these were saved, a bus that kept reporting one missing device would use up the reserve.
+test "a detach of a detached device, or an attach of an attached one, saves nothing" {
+  with_server(() => {
+    _ = register("v1")
+    action = each("detach", "attach")
+    first = post("v1", action)
+    saved = stored_rows()
+    again = post("v1", action)
+    expect again.status() == 200 and again.body == first.body
+    expect stored_rows() == saved
   })
 }
 

@@ -6,13 +6,13 @@ import ./device { Device, EndedFlash, Name }
 
 pub const max_devices = 10_000
 
-// The key of the revision that counts every device's saves. No device can have this id.
+// The key of the revision that counts every device's changes. No device can have this id.
 pub const whole_bus = "*"
 
 pub type State {
   pub devices: store.Table<Name, Device> = store.Table(),
   pub history: store.Table<(Name, Int), EndedFlash> = store.Table(),  // by device and flash number
-  // How often each device has been saved, which tells its open pages when to refresh.
+  // How often each device has changed, which tells its open pages when to refresh.
   pub revisions: store.Table<Text, Int> = store.Table(),
 }
 
@@ -25,6 +25,10 @@ pub fn State.device(self, id: Name) -> Device { error.found(@devices.get(id)) }
 // Saves a device, along with the flash that has just ended on it, if one has.
 pub fn State.save_device(edit self, id: Name, device: Device, ended: EndedFlash?) {
   if ended is some(entry) { @history.insert((id, device.last_flash), entry) }
+
+  // A repeated detach mustn't write, or it would use up the room that a full store keeps for real
+  // ones.
+  if @devices.get(id) == device { return }
   @devices.put(id, device)
   @revisions.put(id, @revision(id) + 1)
   @revisions.put(whole_bus, @revision(whole_bus) + 1)
