@@ -35,6 +35,7 @@ pub data EndedFlash { flash: Flash, outcome: Outcome, ended: Moment, previous: I
 pub type DeviceRefusal = detached | already_flashing | not_in_progress
 
 pub fn Device.new(take model: Name) -> Device {
+  claim result.model == model
   claim result.image is none and result.activity is :idle and result.last_flash == 0
 
   Device { model }
@@ -53,8 +54,11 @@ pub fn Device.attach(edit self) {
 // Returns the flash that was rolled back, if one was in progress.
 pub fn Device.detach(edit self, now: Moment) -> EndedFlash? {
   claim self == Device { ..old self, activity: :detached }
-  claim (result is not none) == (old @activity is :flashing(_))
-  claim if result is some(entry) { entry.outcome is :detached and entry.previous == @image }
+  claim if old @activity is :flashing(flash) {
+    result == EndedFlash { flash, outcome: :detached, ended: now, previous: old @image }
+  } else {
+    result is none
+  }
 
   entry = if @activity is :flashing(flash) { some(@end_flash(flash, :detached, now)) } else { none }
   @activity = :detached
@@ -64,11 +68,13 @@ pub fn Device.detach(edit self, now: Moment) -> EndedFlash? {
 pub fn Device.start_flash(edit self, image: Image, now: Moment) {
   claim succeeds == (old @activity is :idle)
   claim if fails { self == old self }
-  claim @image == old @image
+  claim @image == old @image and @model == old @model
   claim if succeeds {
     @last_flash == old @last_flash + 1
       and @activity is :flashing(flash)
       and flash.image == image
+      and flash.started == now
+      and flash.chunks == 0
       and flash.has_received([])
   }
 
@@ -89,6 +95,33 @@ pub fn Device.receive(edit self, number: Int, chunk: Chunk, now: Moment) -> Ende
       and old @activity is :flashing(flash)
       and flash.is_continued_by(chunk))
   claim if fails { self == old self }
+  claim @model == old @model and @last_flash == old @last_flash
+
+  // The flash is returned for the history exactly when this chunk reaches the image's end.
+  claim if succeeds and old @activity is :flashing(flash) {
+    if chunk.offset + chunk.bytes.size == flash.image.size {
+      result is some(entry)
+        and entry.flash.follows(flash, chunk)
+        and entry.ended == now
+        and entry.previous == old @image
+    } else {
+      result is none and @activity is :flashing(continued) and continued.follows(flash, chunk)
+    }
+  }
+
+  // The history's verdict is that of the checksum, over all the bytes that were sent.
+  claim every earlier: [u8] {
+    if succeeds
+        and old @activity is :flashing(flash)
+        and flash.has_received(earlier)
+        and result is some(entry) {
+      if sha256_of(earlier + chunk.bytes) == flash.image.sha256.bytes {
+        entry.outcome is :verified
+      } else {
+        entry.outcome is :checksum_mismatch
+      }
+    }
+  }
 
   // What becomes of the device, in terms of all the bytes that this flash has been sent.
   claim every earlier: [u8] {
@@ -98,13 +131,23 @@ pub fn Device.receive(edit self, number: Int, chunk: Chunk, now: Moment) -> Ende
   }
 
   var flash = @flash_in_progress(number)
+  spec earlier_flash = flash
   flash.add(chunk)
   if not flash.is_complete() {
     @activity = :flashing(flash)
     return none
   }
 
-  @end_flash(flash, if flash.matches_checksum() { :verified } else { :checksum_mismatch }, now)
+  is_intact = flash.matches_checksum()
+  prove every earlier: [u8] {
+    if earlier_flash.has_received(earlier) {
+      is_intact == (sha256_of(earlier + chunk.bytes) == flash.image.sha256.bytes)
+    }
+  } by {
+    prove flash.has_received(earlier + chunk.bytes)
+  }
+
+  @end_flash(flash, if is_intact { :verified } else { :checksum_mismatch }, now)
 }
 
 // True if this is what the device `was` should become, once it's been sent `bytes` of `image`.
@@ -124,6 +167,9 @@ spec fn Device.is_result_of(self, was: Device, image: Image, bytes: [u8]) -> Boo
 pub fn Device.cancel_flash(edit self, number: Int, now: Moment) -> EndedFlash {
   claim succeeds == (number == old @last_flash and old @activity is :flashing(_))
   claim self == if succeeds { Device { ..old self, activity: :idle } } else { old self }
+  claim if succeeds and old @activity is :flashing(flash) {
+    result == EndedFlash { flash, outcome: :canceled, ended: now, previous: old @image }
+  }
 
   @end_flash(@flash_in_progress(number), :canceled, now)
 }

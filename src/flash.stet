@@ -26,7 +26,8 @@ pub spec fn Flash.has_received(self, bytes: [u8]) -> Bool {
 }
 
 pub fn Flash.new(image: Image, now: Moment) -> Flash {
-  claim result.image == image and result.chunks == 0 and result.has_received([])
+  claim result.image == image and result.started == now
+  claim result.chunks == 0 and result.has_received([])
 
   Flash { image, started: now, chunks: 0, received: 0, saved_hash: Sha256.new().save_state() }
 }
@@ -38,13 +39,18 @@ pub spec fn Flash.is_continued_by(self, chunk: Chunk) -> Bool {
     and chunk.offset < chunk.offset + chunk.bytes.size <= @image.size
 }
 
+// True if this is the same flash as `earlier`, and has counted `chunk` too.
+pub spec fn Flash.follows(self, earlier: Flash, chunk: Chunk) -> Bool {
+  @image == earlier.image
+    and @started == earlier.started
+    and @chunks == chunk.number + 1
+    and @received == chunk.offset + chunk.bytes.size
+}
+
 pub fn Flash.add(edit self, chunk: Chunk) {
   claim succeeds == (old self).is_continued_by(chunk)
   claim if fails { identical(self, old self) }
-  claim @image == old @image and @started == old @started
-  claim if succeeds {
-    @chunks == chunk.number + 1 and @received == chunk.offset + chunk.bytes.size
-  }
+  claim if succeeds { @follows(old self, chunk) }
 
   // No byte is skipped, repeated or reordered on its way to the checksum.
   claim every earlier: [u8] {
