@@ -18,10 +18,12 @@
 7. What the tracker has acknowledged survives a crash.
 8. A detach is recorded even when the store is too full for other writes, while its reserve lasts.
    Past that, it gets 507, changes nothing, and has to be sent again.
+9. A device is never removed and never changes its model, and no number is used for two of its
+   flashes.
 
 ## Other rules
 - An id or a model is 1 to 64 lower-case letters, digits, `-` or `_`.
-- The bus has at most 10,000 devices. A device can't be removed, or change its model.
+- The bus has at most 10,000 devices.
 - A version is three numbers, compared as numbers. An image has from 1 to 2^56 bytes.
 - Any version may be flashed, even the current one or a lower one.
 - A device's flashes are numbered from 1, and a chunk or a cancel for any but the one in progress is

@@ -41,6 +41,23 @@ pub State is saved_state.Stored {
     // A new table won't compile until it's listed here.
     State { devices, history, revisions: _ } = after
 
+    stays = devices.all_changes(before.devices, (_, was, now) => {
+      was is none or now?.model == was?.model
+    })
+
+    kept_devices = tx.keeps_rule("a device is never removed, and keeps its model", stays)
+    proved require kept_devices
+
+    // A number that came round again would let a late chunk into another flash.
+    numbered = devices.all_changes(before.devices, (_, was, now) => {
+      device = now else return true
+      has_started = device.activity is :flashing(_) and was?.activity is not some(:flashing(_))
+      device.last_flash == (was?.last_flash else 0) + if has_started { 1 } else { 0 }
+    })
+
+    kept_numbers = tx.keeps_rule("flashes are numbered from 1, as they start", numbered)
+    proved require kept_numbers
+
     only_verified = devices.all_changes(before.devices, (id, was, now) => {
       now?.image == was?.image or after.is_on_verified_flash(id)
     })

@@ -4,12 +4,17 @@ import ./helpers { image_of }
 
 const now = Moment.epoch()
 
-// Returns whether the rules allow this edit of `before`.
-fn is_allowed(before: State, make_edit: fn(edit State)) -> Bool {
-  var after = copy before, tx = saved_state.fake_tx("", Moment.epoch())
+// Returns the name or the message of the first rule that refuses this edit of `before`. The tests
+// ask which it was, so that one rule can't hide a hole in another.
+fn broken_rule(before: State, make_edit: fn(edit State)) -> Text? {
+  var after = copy before, tx = saved_state.fake_tx("", now)
   make_edit(edit after)
   saved_state.run_rules(before, after, edit tx)
-  tx.broken_rule is none
+  tx.broken_rule.map(refusal => "{refusal.text()}")
+}
+
+fn is_allowed(before: State, make_edit: fn(edit State)) -> Bool {
+  broken_rule(before, make_edit) is none
 }
 
 fn add_devices(edit state: State, count: Int) {
@@ -18,7 +23,7 @@ fn add_devices(edit state: State, count: Int) {
 
 test "the bus has at most 10,000 devices" {
   expect is_allowed(State {}, state => add_devices(edit state, 10_000))
-  expect not is_allowed(State {}, state => add_devices(edit state, 10_001))
+  expect broken_rule(State {}, state => add_devices(edit state, 10_001)) == "The bus is full."
 }
 
 // A bus whose one device has been sent "ab", of the image "abcd".
@@ -37,7 +42,41 @@ fn finished(rest: Str) -> (Device, EndedFlash) {
   (device, entry else panic("the flash didn't end"))
 }
 
+// That bus, once its flash has been canceled.
+fn canceled() -> State {
+  var state = half_flashed(), device = state.device("v1")
+  entry = device.cancel_flash(1, now)
+  state.save_device("v1", device, entry)
+  state
+}
+
+test "a device is never removed, and keeps its model" {
+  rule = "a device is never removed, and keeps its model"
+  var fresh = State {}
+  fresh.save_device("v1", Device("valve"), none)
+  expect broken_rule(fresh, state => state.save_device("v1", Device("pump"), none)) == rule
+  for before in [fresh, half_flashed(), canceled()] {
+    expect broken_rule(before, state => state.devices.remove("v1")) == rule
+  }
+}
+
+test "flashes are numbered from 1, as they start" {
+  rule = "flashes are numbered from 1, as they start"
+  var second = canceled().device("v1")
+  second.start_flash(image_of("abcd"), now)
+  expect is_allowed(canceled(), state => state.save_device("v1", second, none))
+
+  first = half_flashed().device("v1")
+  expect broken_rule(canceled(), state => state.save_device("v1", first, none)) == rule
+  expect broken_rule(canceled(), state => state.save_device("v1", Device("valve"), none)) == rule
+  expect broken_rule(State {}, state => state.save_device("v1", second, none)) == rule
+
+  // A second flash can't take the place of one that's in progress.
+  expect broken_rule(half_flashed(), state => state.save_device("v1", second, none)) == rule
+}
+
 test "a device's image changes only to a verified one" {
+  rule = "a device's image changes only to a verified one"
   (updated, verified) = finished("cd")
   expect is_allowed(half_flashed(), state => state.save_device("v1", updated, verified))
 
@@ -45,28 +84,31 @@ test "a device's image changes only to a verified one" {
   partial = unplugged.detach(now) else panic("no flash was in progress")
   for entry in [partial, finished("cx").1] {
     forged = EndedFlash { ..entry, outcome: :verified }
-    expect not is_allowed(half_flashed(), state => state.save_device("v1", updated, forged))
+    expect broken_rule(half_flashed(), state => state.save_device("v1", updated, forged)) == rule
   }
 
+  expect broken_rule(canceled(), state => state.save_device("v1", updated, none)) == rule
   expect not is_allowed(State {}, state => state.devices.insert("v1", updated))
 }
 
 test "a flash goes on until it's in the history" {
+  rule = "a flash goes on until it's in the history"
   var device = half_flashed().device("v1")
   entry = device.cancel_flash(1, now)
   expect is_allowed(half_flashed(), state => state.save_device("v1", device, entry))
-  expect not is_allowed(half_flashed(), state => state.save_device("v1", device, none))
-  expect not is_allowed(half_flashed(), state => state.devices.remove("v1"))
+  expect broken_rule(half_flashed(), state => state.save_device("v1", device, none)) == rule
 
-  device.start_flash(image_of("abcd"), now)
-  expect not is_allowed(half_flashed(), state => state.save_device("v1", device, none))
+  var restarted = Device("valve")
+  restarted.start_flash(image_of("abcd"), now)
+  expect broken_rule(half_flashed(), state => state.save_device("v1", restarted, none)) == rule
 }
 
 test "history is never rewritten" {
+  rule = "history is never rewritten"
   var before = half_flashed()
   (device, entry) = finished("cx")
   before.save_device("v1", device, entry)
   edited = EndedFlash { ..entry, outcome: :canceled }
-  expect not is_allowed(before, state => state.history.put(("v1", 1), edited))
-  expect not is_allowed(before, state => state.history.remove(("v1", 1)))
+  expect broken_rule(before, state => state.history.put(("v1", 1), edited)) == rule
+  expect broken_rule(before, state => state.history.remove(("v1", 1))) == rule
 }
