@@ -14,7 +14,8 @@
 3. An image becomes verified only when all of its bytes have arrived and its checksum matches.
 4. A device that's unplugged during a flash is left on its last verified image, never a partial one.
 5. A device never has more than one flash in progress.
-6. Every flash that ends is in its device's history, and history is never rewritten.
+6. Every flash that ends is in its device's history, which says truly how and when it ended, and is
+   never rewritten.
 7. What the tracker has acknowledged survives a crash.
 8. A detach is recorded even when the store is too full for other writes, while its reserve lasts.
    Past that, it gets 507, changes nothing, and has to be sent again.

@@ -3,6 +3,7 @@ import error
 import server/saved_state { Tx }
 import server/store
 import ./device { Device, EndedFlash, Name }
+import ./flash { Flash }
 
 pub const max_devices = 10_000
 
@@ -72,12 +73,24 @@ pub State is saved_state.Stored {
         or (now is some(later)
           and later.last_flash == device.last_flash
           and later.activity is :flashing(continued)
-          and continued.image == flash.image
-          and continued.received >= flash.received)
+          and continues(continued, flash))
     })
 
     kept_flashes = tx.keeps_rule("a flash goes on until it's in the history", accounted_for)
     proved require kept_flashes
+
+    truthful = history.all_changes(before.history, ((id, number), was, now) => {
+      if was is not none { return true }  // That's for the next rule.
+      now is some(entry)
+        and before.devices.get(id) is some(earlier)
+        and devices.get(id) is some(later)
+        and number == earlier.last_flash
+        and entry.ended == tx.now
+        and describes(entry, earlier, later)
+    })
+
+    kept_truth = tx.keeps_rule("the history says how and when each flash ended", truthful)
+    proved require kept_truth
 
     is_fixed = history.all_old_rows(before.history, _ => false)
     kept_history = tx.keeps_rule("history is never rewritten", is_fixed)
@@ -96,4 +109,29 @@ fn State.is_on_verified_flash(self, id: Name) -> Bool {
     and entry.flash.is_complete()
     and entry.flash.matches_checksum()
     and device.image == some(entry.flash.image)
+}
+
+// True if `later` is the same flash as `earlier`, and has lost nothing that it had accepted.
+fn continues(later: Flash, earlier: Flash) -> Bool {
+  later == earlier
+    or (later.image == earlier.image
+      and later.started == earlier.started
+      and later.chunks > earlier.chunks
+      and later.received > earlier.received)
+}
+
+// True if the device `earlier` had a flash in progress, which ended as `entry` says and left it as
+// `later`.
+fn describes(entry: EndedFlash, earlier: Device, later: Device) -> Bool {
+  :flashing(flash) = earlier.activity else return false
+  is_idle = later.activity is :idle
+  is_right_outcome = match entry.outcome {
+    :verified => is_idle and entry.flash.is_complete() and entry.flash.matches_checksum()
+    :checksum_mismatch =>
+      is_idle and entry.flash.is_complete() and not entry.flash.matches_checksum()
+    :detached => later.activity is :detached and entry.flash == flash
+    :canceled => is_idle and entry.flash == flash
+  }
+
+  is_right_outcome and continues(entry.flash, flash) and entry.previous == earlier.image
 }

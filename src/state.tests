@@ -1,4 +1,5 @@
 // These tests break each rule in `State.rules` on purpose, so that it's noticed if one is weakened.
+import ./device { Outcome }
 import ./flash { Chunk }
 import ./helpers { image_of }
 
@@ -26,12 +27,22 @@ test "the bus has at most 10,000 devices" {
   expect broken_rule(State {}, state => add_devices(edit state, 10_001)) == "The bus is full."
 }
 
+// A device whose first flash has been sent these chunks.
+fn sent(chunks: [Str], image: Str = "abcd", started: Moment = now) -> Device {
+  var device = Device("valve"), offset = 0
+  device.start_flash(image_of(image), started)
+  for number, chunk in chunks {
+    _ = device.receive(1, Chunk { number, offset, bytes: chunk.bytes }, now)
+    offset += chunk.size
+  }
+
+  device
+}
+
 // A bus whose one device has been sent "ab", of the image "abcd".
 fn half_flashed() -> State {
-  var state = State {}, device = Device("valve")
-  device.start_flash(image_of("abcd"), now)
-  _ = device.receive(1, Chunk { number: 0, offset: 0, bytes: "ab" }, now)
-  state.devices.insert("v1", device)
+  var state = State {}
+  state.devices.insert("v1", sent(["ab"]))
   state
 }
 
@@ -98,9 +109,65 @@ test "a flash goes on until it's in the history" {
   expect is_allowed(half_flashed(), state => state.save_device("v1", device, entry))
   expect broken_rule(half_flashed(), state => state.save_device("v1", device, none)) == rule
 
-  var restarted = Device("valve")
-  restarted.start_flash(image_of("abcd"), now)
-  expect broken_rule(half_flashed(), state => state.save_device("v1", restarted, none)) == rule
+  expect is_allowed(half_flashed(), state => state.save_device("v1", sent(["ab", "c"]), none))
+  for other in [
+    sent([]),
+    sent(["xy"]),
+    sent(["abc"]),
+    sent(["a", "b"]),
+    sent(["ab", "c"], image: "wxyz"),
+    sent(["ab", "c"], started: now + 1s),
+  ] {
+    expect broken_rule(half_flashed(), state => state.save_device("v1", other, none)) == rule
+  }
+}
+
+// That device and its history's entry, once its flash has ended in this way.
+fn ended_by(outcome: Outcome) -> (Device, EndedFlash) {
+  var device = half_flashed().device("v1")
+  entry = match outcome {
+    :verified => return finished("cd")
+    :checksum_mismatch => return finished("cx")
+    :detached => device.detach(now) else panic("no flash was in progress")
+    :canceled => device.cancel_flash(1, now)
+  }
+
+  (device, entry)
+}
+
+const truth_rule = "the history says how and when each flash ended"
+
+test "an entry has to have the outcome that its flash had" {
+  (device, entry) = ended_by(each(Outcome.all))
+  outcome = each(Outcome.all)
+  told = EndedFlash { ..entry, outcome }
+  expect is_allowed(half_flashed(), state => state.save_device("v1", device, told))
+    == (outcome == entry.outcome)
+}
+
+test "an entry has to have its own flash, time and previous image" {
+  (device, entry) = ended_by(each(Outcome.all))
+  var other = Flash(image_of("abcd"), now + 1s)
+  other.add(Chunk { number: 0, offset: 0, bytes: "ab" })
+  other.add(Chunk { number: 1, offset: 2, bytes: "cd" })
+  forged = each(
+    EndedFlash { ..entry, flash: other },
+    EndedFlash { ..entry, ended: now + 1ms },
+    EndedFlash { ..entry, previous: image_of("abcd") },
+  )
+
+  expect broken_rule(half_flashed(), state => state.save_device("v1", device, forged)) == truth_rule
+}
+
+test "there's no entry for a flash that goes on, or that never started" {
+  (device, entry) = ended_by(:canceled)
+  key: (Name, Int) = each(("v1", 0), ("v1", 2), ("v2", 1))
+  expect broken_rule(canceled(), state => state.history.insert(key, entry)) == truth_rule
+  expect broken_rule(half_flashed(), state => state.history.insert(("v1", 1), entry)) == truth_rule
+  expect broken_rule(half_flashed(), state => {
+    state.save_device("v1", device, entry)
+    state.history.insert(key, entry)
+  }) == truth_rule
 }
 
 test "history is never rewritten" {
