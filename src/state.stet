@@ -4,6 +4,7 @@ import server/saved_state { Tx }
 import server/store
 import ./device { Device, EndedFlash, Name }
 import ./flash { Flash }
+import ./image { Image }
 
 pub const max_devices = 10_000
 
@@ -92,13 +93,70 @@ pub State is saved_state.Stored {
     kept_truth = tx.keeps_rule("the history says how and when each flash ended", truthful)
     proved require kept_truth
 
+    installed = history.all_changes(before.history, ((id, _), was, now) => {
+      if was is none and now is some(entry) and entry.outcome is :verified {
+        devices.get(id)?.image == some(entry.flash.image)
+      } else {
+        true
+      }
+    })
+
+    kept_installs = tx.keeps_rule("a verified image is put on its device", installed)
+    proved require kept_installs
+
     is_fixed = history.all_old_rows(before.history, _ => false)
     kept_history = tx.keeps_rule("history is never rewritten", is_fixed)
     proved require kept_history
 
     has_room = devices.size() <= max_devices or devices.size() <= before.devices.size()
     tx.guard_rule("the bus has at most 10,000 devices", has_room, message: "The bus is full.")
+
+    // The rules above are about one change. These say what they add up to, over any number.
+    if not tx.skips_proof {
+      proved require if before.has_whole_history() { after.has_whole_history() }
+      proved require if before.has_whole_history() and before.has_last_verified_images() {
+        after.has_last_verified_images()
+      }
+    }
   }
+}
+
+pub proof fn new_state_is_valid() {
+  claim State {}.has_whole_history() and State {}.has_last_verified_images()
+}
+
+// True if the history has each flash that has started and isn't in progress, and no others.
+spec fn State.has_whole_history(self) -> Bool {
+  every id: Name, number: Int {
+    @ended_flashes(id) >= 0
+      and (@history.row((id, number)) is not none) == (1 <= number <= @ended_flashes(id))
+  }
+}
+
+spec fn State.ended_flashes(self, id: Name) -> Int {
+  device = @devices.row(id) else return 0
+  if device.activity is :flashing(_) { device.last_flash - 1 } else { device.last_flash }
+}
+
+// True if each device is on the last image that its history has as verified, or on none if there's
+// no such image.
+spec fn State.has_last_verified_images(self) -> Bool {
+  every id: Name {
+    if @devices.row(id)?.image is some(image) {
+      any number: Int {
+        @verified_image(id, number) == some(image) and every later: Int {
+          if later > number { @verified_image(id, later) is none }
+        }
+      }
+    } else {
+      every number: Int { @verified_image(id, number) is none }
+    }
+  }
+}
+
+spec fn State.verified_image(self, id: Name, number: Int) -> Image? {
+  entry = @history.row((id, number)) else return none
+  if entry.outcome is :verified { entry.flash.image } else { none }
 }
 
 // True if the device is on the image of its last flash, and that arrived whole and intact.

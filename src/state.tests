@@ -170,6 +170,13 @@ test "there's no entry for a flash that goes on, or that never started" {
   }) == truth_rule
 }
 
+test "a verified image is put on its device" {
+  (_, verified) = ended_by(:verified)
+  (rolled_back, _) = ended_by(:canceled)
+  expect broken_rule(half_flashed(), state => state.save_device("v1", rolled_back, verified))
+    == "a verified image is put on its device"
+}
+
 test "history is never rewritten" {
   rule = "history is never rewritten"
   var before = half_flashed()
