@@ -21,6 +21,7 @@
    Past that, it gets 507, changes nothing, and has to be sent again.
 9. A device is never removed and never changes its model, and no number is used for two of its
    flashes.
+10. An open page refreshes whenever a device that it shows changes.
 
 ## Other rules
 - An id or a model is 1 to 64 lower-case letters, digits, `-` or `_`.

@@ -108,6 +108,14 @@ pub State is saved_state.Stored {
     kept_history = tx.keeps_rule("history is never rewritten", is_fixed)
     proved require kept_history
 
+    announced = devices.all_changes(before.devices, (id, _, _) => {
+      after.revision(id) > before.revision(id)
+        and after.revision(whole_bus) > before.revision(whole_bus)
+    })
+
+    kept_live = tx.keeps_rule("a change to a device is announced to its pages", announced)
+    proved require kept_live
+
     has_room = devices.size() <= max_devices or devices.size() <= before.devices.size()
     tx.guard_rule("the bus has at most 10,000 devices", has_room, message: "The bus is full.")
 

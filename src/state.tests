@@ -19,7 +19,7 @@ fn is_allowed(before: State, make_edit: fn(edit State)) -> Bool {
 }
 
 fn add_devices(edit state: State, count: Int) {
-  for number in 0..count { state.devices.insert("d{number}", Device("valve")) }
+  for number in 0..count { state.save_device("d{number}", Device("valve"), none) }
 }
 
 test "the bus has at most 10,000 devices" {
@@ -185,4 +185,13 @@ test "history is never rewritten" {
   edited = EndedFlash { ..entry, outcome: :canceled }
   expect broken_rule(before, state => state.history.put(("v1", 1), edited)) == rule
   expect broken_rule(before, state => state.history.remove(("v1", 1))) == rule
+}
+
+test "a change to a device is announced to its pages" {
+  missed = each("v1", whole_bus)
+  expect broken_rule(half_flashed(), state => {
+    revision = state.revision(missed)
+    state.save_device("v1", sent(["ab", "c"]), none)
+    state.revisions.put(missed, revision)
+  }) == "a change to a device is announced to its pages"
 }
