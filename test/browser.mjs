@@ -1,0 +1,127 @@
+// Just enough of a browser to run a page's own script against the real server. It finds elements in
+// the HTML that the server sent, so the page and its script have to agree on their names.
+import assert from "node:assert/strict";
+import { setTimeout as sleep } from "node:timers/promises";
+import vm from "node:vm";
+
+const speedUp = 20; // for the page's timers
+
+function parse(html, address) {
+  const elements = new Map();
+  for (const [tag, id] of html.matchAll(/<[^>]* id="([^"]*)"[^>]*>/g)) {
+    const href = tag.match(/ href="([^"]*)"/)?.[1];
+    elements.set(id, { href: href && new URL(href, address).href, hidden: / hidden\b/.test(tag) });
+  }
+
+  const document = Object.assign(new EventTarget(), {
+    hidden: false,
+    main: null,
+    getElementById: (id) => elements.get(id) ?? null,
+    querySelector: (name) => (name === "main" ? document.main : null),
+  });
+  const content = html.match(/<main>(.*)<\/main>/s)?.[1];
+  if (content !== undefined) document.main = { content, document, replaceWith };
+  return document;
+}
+
+function replaceWith(other) {
+  if (this.document.main !== this) return; // It has already been taken out.
+  this.document.main = other && Object.assign(other, { document: this.document });
+}
+
+// As in the HTML standard, this reconnects after a broken connection, and not after a refusal.
+const eventSourceFor = (tab) =>
+  class EventSource extends EventTarget {
+    static CONNECTING = 0;
+    static OPEN = 1;
+    static CLOSED = 2;
+    readyState = EventSource.CONNECTING;
+
+    constructor(url) {
+      super();
+      tab.streams.add(this);
+      this.run(url);
+    }
+
+    close() {
+      this.readyState = EventSource.CLOSED;
+      tab.streams.delete(this);
+      this.cut();
+    }
+
+    cut() {
+      this.connection.abort();
+    }
+
+    async run(url) {
+      while (this.readyState !== EventSource.CLOSED) {
+        this.connection = new AbortController();
+        try {
+          const response = await tab.network(url, { signal: this.connection.signal });
+          if (!response.ok || !response.headers.get("content-type").startsWith("text/event-stream")) {
+            this.close();
+            return this.dispatchEvent(new Event("error"));
+          }
+          this.readyState = EventSource.OPEN;
+          await this.read(response.body);
+        } catch {} // The connection broke, which is handled as its end is.
+        if (this.readyState === EventSource.CLOSED) return;
+        this.readyState = EventSource.CONNECTING;
+        this.dispatchEvent(new Event("error"));
+        await sleep(3000 / speedUp);
+      }
+    }
+
+    async read(body) {
+      let unread = "";
+      for await (const text of body.pipeThrough(new TextDecoderStream())) {
+        const events = (unread + text).split("\n\n");
+        unread = events.pop();
+        for (const event of events.filter((event) => /^data\b/m.test(event))) {
+          tab.eventCount++;
+          this.dispatchEvent(new Event(event.match(/^event: ?(.*)$/m)?.[1] ?? "message"));
+        }
+      }
+    }
+  };
+
+function allowsOwnSite(response, directive) {
+  const policy = (response.headers.get("content-security-policy") ?? "").split(/; */);
+  const find = (name) => policy.find((rule) => rule.startsWith(`${name} `));
+  return (find(directive) ?? find("default-src"))?.includes("'self'") ?? true;
+}
+
+// Returns a tab. To delay or fail its requests, replace its `network`.
+export async function open(address) {
+  const response = await fetch(address);
+  assert(allowsOwnSite(response, "script-src") && allowsOwnSite(response, "connect-src"));
+  const html = await response.text();
+  const document = parse(html, address);
+  const firstMain = document.main;
+  const tab = {
+    network: fetch,
+    streams: new Set(),
+    eventCount: 0,
+    shows: (text) => document.main.content.includes(text),
+    hasRefreshed: () => document.main !== firstMain,
+    isWarning: () => !document.getElementById("offline").hidden,
+    setHidden(hidden) {
+      document.hidden = hidden;
+      document.dispatchEvent(new Event("visibilitychange"));
+    },
+  };
+
+  const script = await fetch(new URL(html.match(/<script type="module" src="(.*?)"/)[1], address));
+  assert.match(script.headers.get("content-type"), /^text\/javascript/);
+  vm.runInNewContext(`"use strict";${await script.text()}`, {
+    document,
+    location: new URL(address),
+    fetch: (...args) => tab.network(...args),
+    setTimeout: (action, ms) => setTimeout(action, ms / speedUp),
+    EventSource: eventSourceFor(tab),
+    DOMParser: class {
+      parseFromString = (text) => parse(text, address);
+    },
+  });
+  return tab;
+}

@@ -1,0 +1,118 @@
+// Tests that an open page follows its devices. live.sh starts the server, and runs this.
+import assert from "node:assert/strict";
+import { createHash } from "node:crypto";
+import { setTimeout as sleep } from "node:timers/promises";
+import { open } from "./browser.mjs";
+
+const server = process.env.URL;
+
+async function call(method, path, body, type = "application/json") {
+  const headers = { "content-type": type };
+  const response = await fetch(`${server}/api/devices${path}`, { method, body, headers });
+  assert(response.ok, await response.text());
+}
+
+// Registers a device, and starts a flash of "abcd" that takes a byte at a time.
+async function startFlash(id) {
+  const sha256 = createHash("sha256").update("abcd").digest("hex");
+  await call("POST", "", JSON.stringify({ id, model: "valve" }));
+  await call("POST", `/${id}/flashes`, JSON.stringify({ version: "1.0.0", size: 4, sha256 }));
+}
+
+const sendByte = (id, at) =>
+  call("PUT", `/${id}/flashes/1/chunks/${at}?offset=${at}`, "abcd"[at], "application/octet-stream");
+
+async function until(condition) {
+  for (let tries = 0; !condition(); tries++) {
+    assert(tries < 3000, `this never came true: ${condition}`);
+    await sleep(10);
+  }
+}
+
+// Runs `check` on a page, once the refresh that its stream begins with is over.
+async function test(title, path, check) {
+  console.log(title);
+  const tab = await open(server + path);
+  await until(() => tab.hasRefreshed());
+  await check(tab);
+  await until(() => !tab.isWarning());
+  tab.setHidden(true);
+}
+
+await startFlash("moving");
+await test("a device's page follows a transfer and its rollback", "/devices/moving", async (tab) => {
+  for (const at of [0, 1, 2]) {
+    await sendByte("moving", at);
+    await until(() => tab.shows(`${at + 1} of 4 bytes`));
+  }
+  await call("POST", "/moving/detach");
+  await until(() => tab.shows("Rolled back to no firmware: detached"));
+});
+
+await test("the bus's page follows a transfer, and keeps its filter", "/?only_old=true", async (tab) => {
+  await startFlash("listed");
+  for (const at of [0, 1, 2, 3]) {
+    await until(() => tab.shows(`Flashing 1.0.0: ${at * 25}%`));
+    await sendByte("listed", at);
+  }
+  await until(() => tab.shows("1 of 2 devices") && !tab.shows("listed"));
+});
+
+await startFlash("slow");
+await test("a change during a slow fetch is shown after it", "/devices/slow", async (tab) => {
+  const held = [];
+  tab.network = async (...args) => {
+    const response = await fetch(...args);
+    await new Promise((release) => held.push(release));
+    return response;
+  };
+  await sendByte("slow", 0);
+  await until(() => held.length === 1);
+
+  // A second fetch now could overtake the first, and then be replaced by it.
+  const heard = tab.eventCount;
+  await sendByte("slow", 1);
+  await until(() => tab.eventCount > heard);
+  await sleep(200);
+  assert.equal(held.length, 1);
+
+  tab.network = fetch;
+  held[0]();
+  await until(() => tab.shows("2 of 4 bytes"));
+});
+
+const failures = {
+  unreachable: () => Promise.reject(new TypeError("failed to fetch")),
+  refused: async () => new Response("try later", { status: 503 }),
+};
+
+for (const [id, failure] of Object.entries(failures)) {
+  await startFlash(id);
+  await test(`a page warns while it's ${id}, and then catches up`, `/devices/${id}`, async (tab) => {
+    tab.network = failure;
+    await sendByte(id, 0);
+    await until(() => tab.isWarning());
+    assert(tab.shows("0 of 4 bytes"));
+    tab.network = fetch;
+    await until(() => tab.shows("1 of 4 bytes") && !tab.isWarning());
+
+    // This time the stream breaks too, and so does the first try to open it again.
+    let tries = 0;
+    tab.network = () => (tries++, failure());
+    for (const stream of tab.streams) stream.cut();
+    await until(() => tab.isWarning() && tries > 0);
+    await sendByte(id, 1);
+    tab.network = fetch;
+    await until(() => tab.shows("2 of 4 bytes"));
+    assert.equal(tab.streams.size, 1);
+  });
+}
+
+await startFlash("hidden");
+await test("a hidden tab gives up its stream, and catches up", "/devices/hidden", async (tab) => {
+  tab.setHidden(true);
+  assert.equal(tab.streams.size, 0);
+  await sendByte("hidden", 0);
+  tab.setHidden(false);
+  await until(() => tab.shows("1 of 4 bytes"));
+});
