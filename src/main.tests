@@ -3,8 +3,8 @@ import json
 import runtime
 import tasks
 import server/scenarios {
-  OpenStream, Reply, anonymous, kill, main_host, power_loss, set_disk_fault, start, stored_rows,
-  wait,
+  OpenStream, Reply, anonymous, kill, main_host, move_clock, power_loss, set_disk_fault, start,
+  stored_rows, wait,
 }
 import ./helpers { image_of }
 
@@ -250,17 +250,19 @@ data Model {
   is_attached: Bool = true,
   installed: Int? = none,      // the number of the last flash that was verified
   chunks: List<Text>? = none,  // those of the flash in progress
-  outcomes: List<Text> = [],
+  history: List<ModelEntry> = [],
 }
+
+data ModelEntry { outcome: Text, chunks: List<Text> }
 
 const firmware = "abcd"
 
-fn Model.flash_number(self) -> Int { @outcomes.size + 1 }
+fn Model.flash_number(self) -> Int { @history.size + 1 }
 
 fn Model.end_flash(edit self, outcome: Str) {
-  if @chunks is none { return }
+  chunks = @chunks else return
   if outcome == "verified" { @installed = @flash_number() }
-  @outcomes.push(outcome)
+  @history.push(ModelEntry { outcome, chunks })
   @chunks = none
 }
 
@@ -327,18 +329,31 @@ fn Model.take_step(edit self, step: Step) {
   }
 }
 
+// Expects the flash whose fields begin with `prefix` to be number `number`, with these chunks.
+fn expect_flash(reply: Reply, prefix: Str, number: Int, chunks: [Text]) {
+  expect reply.int_at("{prefix}number") == number
+  expect reply.json_at("{prefix}image") == json.encode(image_of(firmware, u32(number)))
+  expect reply.int_at("{prefix}chunks") == chunks.size
+  expect reply.int_at("{prefix}received") == chunks.join("").size
+}
+
 fn Model.expect_server_agrees(self) {
   shown = device("v1")
+  expect shown.text_at("id") == "v1" and shown.text_at("model") == "valve"
   expect shown.json_at("image")
     == if @installed is some(n) { json.encode(image_of(firmware, u32(n))) } else { "null" }
   if @chunks is some(chunks) {
-    expect shown.int_at("flash.received") == chunks.join("").size
+    expect shown.text_at("status") == "flashing"
+    expect_flash(shown, "flash.", @flash_number(), chunks)
   } else {
+    expect shown.json_at("flash") == "null"
     expect shown.text_at("status") == if @is_attached { "idle" } else { "detached" }
   }
 
-  for index, outcome in @outcomes {
-    expect anonymous().get("/api/devices/v1/flashes/{index + 1}").text_at("outcome") == outcome
+  for index, entry in @history {
+    ended = anonymous().get("/api/devices/v1/flashes/{index + 1}")
+    expect ended.text_at("outcome") == entry.outcome
+    expect_flash(ended, "", index + 1, entry.chunks)
   }
 }
 
@@ -348,12 +363,20 @@ test "the server agrees with a plain model" (steps: List<Step>) {
     _ = register("v1")
     var model = Model {}
 
+    // This one is on the same flash number as v1 will be, and nothing may happen to it.
+    _ = register("v10")
+    install("v10", 7)
+    _ = start_flash("v10", firmware, 8)
+    bystander = copy device("v10").body
+
     // Start in the middle of a second flash, so that even a short run has something to roll back.
     opening: List<Step> = [:begin, :send_well(4), :begin, :send_well(2)]
     for step in opening + steps {
       model.take_step(step)
       model.expect_server_agrees()
     }
+
+    expect device("v10").body == bystander
   })
 }
 
@@ -378,6 +401,49 @@ test "a device's page shows its image, its progress, and its updates and rollbac
     expect after.contains("<strong>1.0.0</strong>, 8 bytes, verified")
     expect after.contains("Rolled back to 1.0.0: detached")
     expect anonymous().get("/devices/v2").status() == 404
+  })
+}
+
+test "the API and the page say when a flash started, and when and how it ended" {
+  with_server(() => {
+    half_flash()
+    move_clock(90m)
+    (outcome, received, result) = each(
+      ("verified", 4, "Updated from 1.0.0"),
+      ("checksum_mismatch", 4, "Rolled back to 1.0.0: wrong checksum"),
+      ("detached", 2, "Rolled back to 1.0.0: detached"),
+      ("canceled", 2, "Rolled back to 1.0.0: canceled"),
+    )
+
+    _ = match outcome {
+      "verified" => send_chunk("v1", 2, 1, 2, "cd")
+      "checksum_mismatch" => send_chunk("v1", 2, 1, 2, "cx")
+      "detached" => post("v1", "detach")
+      else => post("v1", "flashes/2/cancel")
+    }
+
+    move_clock(1h)
+    flash = anonymous().get("/api/devices/v1/flashes/2")
+    expect flash.text_at("started").starts_with("2027-03-01T09:00:00.")
+    expect flash.text_at("ended").starts_with("2027-03-01T10:30:00.")
+
+    row = page("/devices/v1").split_text("<tr>").get(2) else ""  // the first below the headings
+    expect row.starts_with("<td>2</td><td>2027-03-01 10:30:00 UTC</td><td>2.0.0</td>")
+    expect row.contains("<td>{received} of 4 bytes</td>") and row.contains(">{result}<")
+  })
+}
+
+test "a first flash that's rolled back never shows as the device's image" {
+  with_server(() => {
+    _ = register("v1")
+    expect page("/devices/v1").contains("No updates or rollbacks yet.")
+    _ = start_flash("v1", "abcd", 1)
+    _ = send_chunk("v1", 1, 0, 0, "abc")
+    expect page("/devices/v1").contains("No image has been verified")
+
+    expect post("v1", "detach").json_at("image") == "null"
+    expect page("/devices/v1").contains("No image has been verified")
+    expect page("/").contains("<td>no firmware</td>") and page("/").contains("<td>Detached</td>")
   })
 }
 
@@ -474,5 +540,6 @@ test "a large bus comes in pages, which keep their filter" {
     second = page(link(first, "More devices"))
     expect second.count("/devices/") == 2 and second.contains("/devices/v300")
     expect not second.contains("More devices")
+    expect page(link(page("/"), "More devices")).count("/devices/") == 3
   })
 }
