@@ -6,6 +6,11 @@ import json { Json }
 pub data Version { major: u32, minor: u32, patch: u32 }
 pub Version is Ordered
 
+// The order comes from that of the fields, so this notices if they're rearranged.
+pub proof fn versions_are_ordered_by_number(a: Version, b: Version) {
+  claim (a < b) == ((a.major, a.minor, a.patch) < (b.major, b.minor, b.patch))
+}
+
 pub Version is Shown {
   fn text(self) -> Text { "{@major}.{@minor}.{@patch}" }
 }

@@ -15,11 +15,24 @@ spec fn is_behind(device: Device, bus: [(Name, Device)]) -> Bool {
   }
 }
 
+// True if `newest` is the highest version that a device of this model is on, or none if none is.
+spec fn is_newest(newest: Version?, model: Name, bus: [(Name, Device)]) -> Bool {
+  (newest is none
+      or any other in bus { other.1.model == model and other.1.image?.version == newest })
+    and every other in bus {
+      if other.1.model == model and other.1.image is some(image) {
+        newest is some(version) and version >= image.version
+      }
+    }
+}
+
 pub fn survey(bus: [(Name, Device)]) -> List<Standing> {
   claim result.size == bus.size
   claim every i in 0..bus.size {
     (result[i].id, result[i].device) == bus[i] and result[i].is_old == is_behind(bus[i].1, bus)
   }
+
+  claim every i in 0..bus.size { is_newest(result[i].newest, bus[i].1.model, bus) }
 
   newest_by_model = newest_versions(bus)
   bus.map(((id, device)) => {
