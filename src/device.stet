@@ -2,7 +2,6 @@
 //
 // A flash is kept apart from the device's image, and only replaces it once it's verified. So to
 // roll back is to drop the flash, and there's no moment at which the image is a partial one.
-import sha256 { sha256_of }
 import server/store
 import ./flash { Chunk, Flash }
 import ./image { Image }
@@ -115,7 +114,7 @@ pub fn Device.receive(edit self, number: Int, chunk: Chunk, now: Moment) -> Ende
         and old @activity is :flashing(flash)
         and flash.has_received(earlier)
         and result is some(entry) {
-      if sha256_of(earlier + chunk.bytes) == flash.image.sha256.bytes {
+      if flash.image.sha256.is_of(earlier + chunk.bytes) {
         entry.outcome is :verified
       } else {
         entry.outcome is :checksum_mismatch
@@ -131,23 +130,13 @@ pub fn Device.receive(edit self, number: Int, chunk: Chunk, now: Moment) -> Ende
   }
 
   var flash = @flash_in_progress(number)
-  spec earlier_flash = flash
   flash.add(chunk)
   if not flash.is_complete() {
     @activity = :flashing(flash)
     return none
   }
 
-  is_intact = flash.matches_checksum()
-  prove every earlier: [u8] {
-    if earlier_flash.has_received(earlier) {
-      is_intact == (sha256_of(earlier + chunk.bytes) == flash.image.sha256.bytes)
-    }
-  } by {
-    prove flash.has_received(earlier + chunk.bytes)
-  }
-
-  @end_flash(flash, if is_intact { :verified } else { :checksum_mismatch }, now)
+  @end_flash(flash, if flash.matches_checksum() { :verified } else { :checksum_mismatch }, now)
 }
 
 // True if this is what the device `was` should become, once it's been sent `bytes` of `image`.
@@ -157,7 +146,7 @@ spec fn Device.is_result_of(self, was: Device, image: Image, bytes: [u8]) -> Boo
       and @activity is :flashing(flash)
       and flash.image == image
       and flash.has_received(bytes)
-  } else if bytes.size == image.size and sha256_of(bytes) == image.sha256.bytes {
+  } else if bytes.size == image.size and image.sha256.is_of(bytes) {
     @image == some(image) and @activity is :idle
   } else {
     @image == was.image and @activity is :idle

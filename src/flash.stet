@@ -82,7 +82,9 @@ pub fn Flash.is_complete(self) -> Bool { @received == @image.size }
 
 pub fn Flash.matches_checksum(self) -> Bool {
   claim every bytes: [u8] {
-    if @has_received(bytes) { result == (sha256_of(bytes) == @image.sha256.bytes) }
+    if @has_received(bytes) { result == @image.sha256.is_of(bytes) }
+  } by {
+    unfold @image.sha256.is_of(bytes)
   }
 
   @checksum() == @image.sha256

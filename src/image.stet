@@ -1,6 +1,7 @@
 // What a technician declares about a firmware image before sending it.
 import codec
 import json { Json }
+import sha256 { sha256_of }
 
 // A version such as 1.10.0. Versions are compared by their numbers, so that comes after 1.9.0.
 pub data Version { major: u32, minor: u32, patch: u32 }
@@ -32,6 +33,11 @@ fn read_part(digits: Str) -> u32? { u32.of(try digits.to_u64()) }
 
 // A SHA-256 digest, which is written in hex.
 pub data Checksum { bytes: [u8; 32] }
+
+pub spec fn Checksum.is_of(self, bytes: [u8]) -> Bool {
+  opaque  // Proofs that only pass this fact along are much quicker if they can't look inside it.
+  sha256_of(bytes) == @bytes
+}
 
 pub Checksum is Shown {
   fn text(self) -> Text { codec.hex(@bytes) }
