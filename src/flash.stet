@@ -67,6 +67,8 @@ pub fn Flash.add(edit self, chunk: Chunk) {
   var hash = @hash()
   spec earlier_hash = hash
   hash.add(chunk.bytes)
+
+  // The prover can do without this step, but it shows why hashing in pieces hashes the whole.
   prove every earlier: [u8] {
     if @has_received(earlier) { hash.has_input(earlier + chunk.bytes) }
   } by {
@@ -83,8 +85,6 @@ pub fn Flash.is_complete(self) -> Bool { @received == @image.size }
 pub fn Flash.matches_checksum(self) -> Bool {
   claim every bytes: [u8] {
     if @has_received(bytes) { result == @image.sha256.is_of(bytes) }
-  } by {
-    unfold @image.sha256.is_of(bytes)
   }
 
   @checksum() == @image.sha256

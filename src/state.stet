@@ -81,7 +81,7 @@ pub State is saved_state.Stored {
     proved require kept_flashes
 
     truthful = history.all_changes(before.history, ((id, number), was, now) => {
-      if was is not none { return true }  // That's for the next rule.
+      if was is not none { return true }  // Another rule refuses these.
       now is some(entry)
         and before.devices.get(id) is some(earlier)
         and devices.get(id) is some(later)
