@@ -43,28 +43,56 @@ The last chunk ends the flash, and gets 200 even if the checksum is wrong, so **
 That's null while a flash is in progress, and then `verified`, `checksum_mismatch`, `detached` or
 `canceled`. A refused request changes nothing, and its `error` says why: `out_of_order`, `past_end`,
 `already_flashing`, `not_in_progress`, `detached` or `id_taken` with 409, or `empty_chunk` with 400.
+A store that's full answers 507, but keeps a small reserve for detaches.
 A write that's repeated with the same `Idempotency-Key` header gets its first reply again.
 
 ## What's proved, and what's tested
 
-Proved, for every input:
+Run `stet prove --thorough`, and then `stet test --thorough --scripts`.
+
+**Proved of a device, for every input:**
 - A flash in progress accepts a chunk exactly when it has the next number, starts where the previous
   one ended, isn't empty, and stays within the declared size. A refused chunk changes nothing.
 - A flash replaces its device's image exactly when all of its bytes have arrived, and the SHA-256 of
   its chunks, joined in order, is the declared one.
 - A detach or a cancel ends the flash, and leaves the device on the image that it had.
 - A flash starts exactly when its device is attached and has none in progress.
-- No route saves a device on any image but the one it had or a verified one, drops a flash without
-  an entry in the history, or edits the history. These three are also checked at every save, and
-  their proofs assume that the store's library works as it says.
-- Given the bus's devices, the ones marked as old are exactly those with no firmware, or with a
-  lower version than another of their model.
+- A flash that ends gives an entry for the history, with its image, how much of it arrived, its
+  outcome, when it started and ended, and the image before it.
 
-Only tested:
-- That each route passes on what it was sent and saves the result, which is compared with a plain
-  model.
-- How versions are read and ordered, and what the replies, the history and the pages say.
+**Proved of what any route saves, and also checked at every save:**
+- A device is never removed, and keeps its model. Its flashes are numbered from 1, as they start.
+- Its image changes only to a verified one, and a verified one is always put on it.
+- A flash keeps its image and its start, and its counts never go down, until it's in the history.
+- A new entry in the history is of the flash that was in progress, and has the outcome that it had,
+  the time of that save and the image before it. No entry is ever edited or removed.
+- Each change to a device raises the counters that its page and the bus's page watch.
+
+**Proved of the whole store, from an empty one through any number of saves:**
+- Every device is on the last image that its history has as verified, or on none if there's none.
+- The history has every flash that has ended, and no others.
+
+Nothing checks these two as the server runs, so data from an earlier release is taken on trust.
+
+**Proved of the bus:**
+- Versions are ordered by their first number, then their second, then their third.
+- Given the bus's devices, the ones marked as old are exactly those with no firmware, or with a
+  lower version than another of their model, and `newest` is the highest version of that model.
+
+The proofs are about calls that don't panic, and assume that Stet's libraries, such as the store,
+work as they say. They stop at the saved data, and say nothing of a request, a reply or a page.
+
+**Only checked at run time, and tested:** that the bus has at most 10,000 devices, and the limits on
+names, images and chunks.
+
+**Only tested:**
+- That each route accepts a valid request, passes on what it was sent and saves the result, which is
+  compared with a plain model.
+- How versions and checksums are read, and what the replies and the pages say.
 - That requests which race keep the rules, and that what was acknowledged survives a crash, a power
   loss or a failing disk.
-- That an open page is told of each change. The script that then refreshes it, src/live.js, has no
-  automated test.
+- That a detach is recorded on a full disk, and is refused whole if even that can't be saved. The
+  reserve for detaches when memory is full has no automated test.
+- That an open page refreshes as its devices change, and catches up after a slow reply, an outage or
+  being hidden. test/live.sh runs the page's script against the real server, with a stand-in for the
+  browser. It's skipped if `nodejs` isn't installed. Nothing tests the pages in a real browser.
