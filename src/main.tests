@@ -21,6 +21,10 @@ fn device(id: Str) -> Reply { anonymous().get("/api/devices/{id}") }
 // `action` is a path below the device's, such as "detach".
 fn post(id: Str, action: Str) -> Reply { anonymous().post("/api/devices/{id}/{action}", "") }
 
+fn post_with_key(id: Str, action: Str, key: Str) -> Reply {
+  anonymous().with_header("idempotency-key", key).post("/api/devices/{id}/{action}", "")
+}
+
 fn start_flash(id: Str, bytes: [u8], major: u32) -> Reply {
   anonymous().post("/api/devices/{id}/flashes", json.encode(image_of(bytes, major)))
 }
@@ -222,6 +226,19 @@ test "a detach of a detached device, or an attach of an attached one, saves noth
     again = post("v1", action)
     expect again.status() == 200 and again.body == first.body
     expect stored_rows() == saved
+  })
+}
+
+test "repeated detaches with new keys leave a full disk's reserve for a real one" {
+  set_time_limit(120s)
+  with_server(() => {
+    half_flash()
+    _ = register("gone")
+    _ = post("gone", "detach")
+    fill_disk()
+    for key in 0..6000 { _ = post_with_key("gone", "detach", "k{key}") }
+    expect post("v1", "detach").status() == 200
+    expect outcome_and_version() == ("detached", "1.0.0")
   })
 }
 
