@@ -3,8 +3,8 @@ import json
 import runtime
 import tasks
 import server/scenarios {
-  OpenStream, Reply, anonymous, kill, main_host, move_clock, power_loss, set_disk_fault, start,
-  stored_rows, wait,
+  OpenStream, Reply, StoredRow, anonymous, kill, main_host, move_clock, power_loss, set_disk_fault,
+  start, stored_rows, wait,
 }
 import ./helpers { image_of }
 
@@ -239,6 +239,38 @@ test "repeated detaches with new keys leave a full disk's reserve for a real one
     for key in 0..6000 { _ = post_with_key("gone", "detach", "k{key}") }
     expect post("v1", "detach").status() == 200
     expect outcome_and_version() == ("detached", "1.0.0")
+  })
+}
+
+type Target = flashing | idle | detached
+type Action = detach | attach | cancel
+data Call { target: Target, action: Action, has_key: Bool }
+
+// The rows that the library saves for itself, such as idempotency keys and their replies.
+fn library_rows() -> List<StoredRow> {
+  stored_rows().filter(row => row.table is not "devices" | "history" | "revisions")
+}
+
+// A device can be unplugged only once until it's attached, so this bounds what the reserve needs.
+test "a full disk's reserve is spent only on devices that become detached" (calls: List<Call>) {
+  with_server(() => {
+    for target in Target.all { _ = register(target.name) }
+    _ = start_flash("flashing", "abcd", 1)
+    _ = post("detached", "detach")
+    fill_disk()
+    for index, call in calls {
+      id = call.target.name
+      action = if call.action is :cancel { "flashes/1/cancel" } else { call.action.name }
+      unplugs = call.action is :detach and device(id).text_at("status") != "detached"
+      (rows, bookkeeping) = (stored_rows(), library_rows())
+      reply = if call.has_key { post_with_key(id, action, "k{index}") } else { post(id, action) }
+      if call.action is :detach {
+        expect reply.status() == 200 and device(id).text_at("status") == "detached"
+      }
+
+      expect library_rows() == bookkeeping
+      expect (stored_rows() != rows) == unplugs
+    }
   })
 }
 
