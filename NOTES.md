@@ -18,7 +18,8 @@
    never rewritten.
 7. What the tracker has acknowledged survives a crash.
 8. A detach is recorded even when the store is too full for other writes, while its reserve lasts.
-   Past that, it gets 507, changes nothing, and has to be sent again.
+   Past that, it gets 507, changes nothing, and has to be sent again. The reserve is spent only on
+   devices that become detached.
 9. A device is never removed and never changes its model, and no number is used for two of its
    flashes.
 10. An open page refreshes whenever a device that it shows changes.

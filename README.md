@@ -44,7 +44,10 @@ That's null while a flash is in progress, and then `verified`, `checksum_mismatc
 `canceled`. A refused request changes nothing, and its `error` says why: `out_of_order`, `past_end`,
 `already_flashing`, `not_in_progress`, `detached` or `id_taken` with 409, or `empty_chunk` with 400.
 A store that's full answers 507, but keeps a small reserve for detaches.
-A write that's repeated with the same `Idempotency-Key` header gets its first reply again.
+
+A write that's repeated within a day, with the same `Idempotency-Key` header, gets its first reply
+again. It runs again if it was refused, or if it was a detach that a full store had no room to keep
+the key of.
 
 ## What's proved, and what's tested
 
@@ -91,8 +94,8 @@ names, images and chunks.
 - How versions and checksums are read, and what the replies and the pages say.
 - That requests which race keep the rules, and that what was acknowledged survives a crash, a power
   loss or a failing disk.
-- That a detach is recorded on a full disk, and is refused whole if even that can't be saved. The
-  reserve for detaches when memory is full has no automated test.
+- That a detach is recorded when the disk or memory is full, that repeats don't use up the room for
+  it, and that it's refused whole if even that can't be saved.
 - That an open page refreshes as its devices change, and catches up after a slow reply, an outage or
   being hidden. test/live.sh runs the page's script against the real server, with a stand-in for the
   browser. It's skipped if `nodejs` isn't installed. Nothing tests the pages in a real browser.

@@ -123,12 +123,26 @@ fn attach(_: Anyone<NoLimit>, request: Request, id: Name) -> Response {
 
 fn detach(_: Anyone<NoLimit>, request: Request, id: Name) -> Response {
   database.write(request, rules.no_caller(), (state, tx) => {
-    tx.allow_when_full()  // The device is gone whether or not there's room to say so.
-    var device = state.device(id)
-    ended = device.detach(tx.now)
-    state.save_device(id, device, ended)
-    http.json_of(200, device_reply(id, device))
+    http.json_of(200, record_detach(edit state, id, tx.now))
+  }) catch error.Error { status: 507, .. } {
+    http.json_of(200, detach_from_reserve(id))
+  }
+}
+
+// The device is gone whether or not there's room to say so. This is a `change`, since a `write`
+// would also save the request's idempotency key, and enough of those would use up the reserve.
+fn detach_from_reserve(id: Name) -> DeviceReply {
+  database.change(rules.no_caller(), (state, tx) => {
+    tx.allow_when_full()
+    record_detach(edit state, id, tx.now)
   })
+}
+
+fn record_detach(edit state: State, id: Name, now: Moment) -> DeviceReply {
+  var device = state.device(id)
+  ended = device.detach(now)
+  state.save_device(id, device, ended)
+  device_reply(id, device)
 }
 
 fn start_flash(_: Anyone<NoLimit>, request: Request, id: Name, image: Image) -> Response {

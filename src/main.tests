@@ -274,6 +274,18 @@ test "a full disk's reserve is spent only on devices that become detached" (call
   })
 }
 
+test "a late copy of a detach gets its first reply, even once the disk is full" {
+  with_server(() => {
+    _ = register("v1")
+    first = post_with_key("v1", "detach", "k")
+    _ = post("v1", "attach")
+    _ = start_flash("v1", "abcd", 1)
+    if each(false, true) { fill_disk() }
+    expect post_with_key("v1", "detach", "k").body == first.body
+    expect device("v1").text_at("status") == "flashing"
+  })
+}
+
 test "a detach that can't be saved at all is refused, and works once there's room" {
   with_server(() => {
     half_flash()

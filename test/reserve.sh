@@ -1,13 +1,17 @@
 #!/bin/sh
-# With memory full, a device that keeps coming loose leaves room to detach those that are flashing.
+# With memory full, devices that keep coming loose leave room to detach those that are flashing.
 set -e
 . "$(dirname "$0")/bulk.sh"
 
-start 32M
-expect 201 1 'devices - {"id":"loose","model":"valve"}'
+start 64M
+expect 201 1000 'devices - {"id":"loose@","model":"valve"}'
 expect 201 1000 'devices - {"id":"h@","model":"valve"}'
 expect 201 1000 'devices - {"id":"v@","model":"valve"}'
 expect 201 1000 "devices/v@/flashes - $image"
+fill_keys
 fill_history
-repeat 6000 'devices/loose/attach -\ndevices/loose/detach loose@' | post_all > /dev/null
+for round in $(seq 12); do
+  expect 200 1000 "devices/loose@/detach loose$round-@"
+  expect 200 1000 'devices/loose@/attach -'
+done
 expect 200 1000 'devices/v@/detach unplug@'
