@@ -1,0 +1,12 @@
+#!/bin/sh
+# One address may send a key with each of its writes, as a tool that updates the whole bus does.
+set -e
+. "$(dirname "$0")/bulk.sh"
+
+start 1G
+expect 201 1000 'devices - {"id":"v@","model":"valve"}'
+
+# This is past the library's default, of 100,000 keys a day.
+for round in $(seq 101); do expect 200 1000 "devices/v@/attach key$round-@"; done
+expect 201 1000 "devices/v@/flashes start@ $image"
+expect 200 1000 'devices/v@/detach unplug@'
