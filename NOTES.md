@@ -27,6 +27,7 @@
 ## Other rules
 - An id or a model is 1 to 64 lower-case letters, digits, `-` or `_`.
 - The bus has at most 10,000 devices.
+- There's no quota on idempotency keys. Each takes memory for a day, so they can fill the store.
 - A version is three numbers, compared as numbers. An image has from 1 to 2^56 bytes.
 - Any version may be flashed, even the current one or a lower one.
 - A device's flashes are numbered from 1, and a chunk or a cancel for any but the one in progress is

@@ -22,6 +22,14 @@ fn add_routes(edit router: http.Router<()>) {
   router.health("/healthz", () => true)
 }
 
+// Every caller is anonymous, and one address may be updating the whole bus with a key on each
+// chunk. A quota on keys would stop that, and wouldn't protect the store from writes that have
+// none.
+const store_options = saved_state.Options {
+  max_idempotency_keys_per_caller: system.no_limit,
+  max_anonymous_idempotency_keys: system.no_limit,
+}
+
 // HOSTS lists the names that the server answers to, and DATA is the folder for its data.
 fn main() {
   system.private_file_modes()  // so that this machine's other users can't read what it saves
@@ -31,7 +39,7 @@ fn main() {
 
   // Check the settings first, since opening the data may upgrade it, and that can't be undone.
   http_config.validate(host)
-  with saved_state.Store = database.open() {
+  with saved_state.Store = database.open(store_options) {
     cores.each(config.core_count(port), _ => {
       http.serve(
         host,
