@@ -5,6 +5,7 @@ import { setTimeout as sleep } from "node:timers/promises";
 import vm from "node:vm";
 
 const speedUp = 20; // for the page's timers
+const longTimer = 5000; // A timer of this many ms waits for `skip`, so it can't go off by chance.
 
 function parse(html, address) {
   const elements = new Map();
@@ -91,6 +92,25 @@ function allowsOwnSite(response, directive) {
   return (find(directive) ?? find("default-src"))?.includes("'self'") ?? true;
 }
 
+function makeClock() {
+  const waiting = new Set();
+  return {
+    setTimeout(action, ms) {
+      if (ms < longTimer) return setTimeout(action, ms / speedUp);
+      const timer = { action, left: ms };
+      waiting.add(timer);
+      return timer;
+    },
+    clearTimeout: (timer) => waiting.delete(timer) || clearTimeout(timer),
+    skip(ms) {
+      for (const timer of [...waiting]) {
+        timer.left -= ms;
+        if (timer.left <= 0 && waiting.delete(timer)) timer.action();
+      }
+    },
+  };
+}
+
 // Returns a tab. To delay or fail its requests, replace its `network`.
 export async function open(address) {
   const response = await fetch(address);
@@ -98,8 +118,10 @@ export async function open(address) {
   const html = await response.text();
   const document = parse(html, address);
   const firstMain = document.main;
+  const clock = makeClock();
   const tab = {
     network: fetch,
+    skip: clock.skip,
     streams: new Set(),
     eventCount: 0,
     shows: (text) => document.main.content.includes(text),
@@ -117,7 +139,9 @@ export async function open(address) {
     document,
     location: new URL(address),
     fetch: (...args) => tab.network(...args),
-    setTimeout: (action, ms) => setTimeout(action, ms / speedUp),
+    setTimeout: clock.setTimeout,
+    clearTimeout: clock.clearTimeout,
+    AbortController,
     EventSource: eventSourceFor(tab),
     DOMParser: class {
       parseFromString = (text) => parse(text, address);

@@ -108,6 +108,22 @@ for (const [id, failure] of Object.entries(failures)) {
   });
 }
 
+// A request on a connection that has died without closing. It ends only if its caller gives up.
+const noAnswer = (signal) =>
+  new Promise((_, reject) => signal?.addEventListener("abort", () => reject(signal.reason)));
+
+await startFlash("unanswered");
+await test("a fetch that's never answered is tried again", "/devices/unanswered", async (tab) => {
+  let tries = 0;
+  tab.network = (_, { signal }) => (tries++, noAnswer(signal));
+  await sendByte("unanswered", 0);
+  await until(() => tries > 0);
+  tab.network = fetch;
+  await call("POST", "/unanswered/detach");
+  tab.skip(30_000);
+  await until(() => tab.shows("Rolled back to no firmware: detached"));
+});
+
 await startFlash("hidden");
 await test("a hidden tab gives up its stream, and catches up", "/devices/hidden", async (tab) => {
   tab.setHidden(true);
