@@ -37,6 +37,7 @@ const eventSourceFor = (tab) =>
     static OPEN = 1;
     static CLOSED = 2;
     readyState = EventSource.CONNECTING;
+    isSilent = false; // If it's set, the connection seems open, but nothing arrives on it.
 
     constructor(url) {
       super();
@@ -76,6 +77,7 @@ const eventSourceFor = (tab) =>
     async read(body) {
       let unread = "";
       for await (const text of body.pipeThrough(new TextDecoderStream())) {
+        if (this.isSilent) continue;
         const events = (unread + text).split("\n\n");
         unread = events.pop();
         for (const event of events.filter((event) => /^data\b/m.test(event))) {

@@ -124,6 +124,31 @@ await test("a fetch that's never answered is tried again", "/devices/unanswered"
   await until(() => tab.shows("Rolled back to no firmware: detached"));
 });
 
+// Whichever of a page's connections go silent, it warns within a minute, and later catches up.
+for (const silent of [["fetch"], ["stream"], ["fetch", "stream"]]) {
+  const id = `silent-${silent.join("-")}`;
+  await startFlash(id);
+  await test(`a page outlasts a silent ${silent.join(" and ")}`, `/devices/${id}`, async (tab) => {
+    let tries = 0;
+    tab.network = (url, options) => {
+      const kind = url.endsWith("/events") ? "stream" : "fetch";
+      return silent.includes(kind) ? (tries++, noAnswer(options.signal)) : fetch(url, options);
+    };
+    if (silent.includes("stream")) for (const stream of tab.streams) stream.isSilent = true;
+    await sendByte(id, 0);
+    if (!silent.includes("stream")) await until(() => tries > 0);
+    for (const _ of [1, 2]) tab.skip(30_000);
+    await until(() => tab.isWarning());
+
+    tab.network = fetch;
+    tab.skip(30_000);
+    await until(() => tab.shows("1 of 4 bytes") && !tab.isWarning());
+    await sendByte(id, 1);
+    await until(() => tab.shows("2 of 4 bytes"));
+    assert.equal(tab.streams.size, 1);
+  });
+}
+
 await startFlash("hidden");
 await test("a hidden tab gives up its stream, and catches up", "/devices/hidden", async (tab) => {
   tab.setHidden(true);
