@@ -39,3 +39,4 @@
   history has only flashes, and no attaches or detaches of an idle device.
 - A detached device counts like any other in deciding which firmware is old.
 - A page lists 50 flashes, newest first, or 200 devices by id, and links to the rest. Times are UTC.
+- A page that has lost touch with the server says so within about a minute, and keeps trying.

@@ -96,6 +96,7 @@ names, images and chunks.
   loss or a failing disk.
 - That a detach is recorded when the disk or memory is full, that repeats don't use up the room for
   it, and that it's refused whole if even that can't be saved.
-- That an open page refreshes as its devices change, and catches up after a slow reply, an outage or
-  being hidden. test/live.sh runs the page's script against the real server, with a stand-in for the
-  browser. It's skipped if `nodejs` isn't installed. Nothing tests the pages in a real browser.
+- That an open page refreshes as its devices change, and catches up after a slow reply, an outage, a
+  connection that goes silent or being hidden. test/live.sh runs the page's script against the real
+  server, with a stand-in for the browser. It's skipped if `nodejs` isn't installed. Nothing tests
+  the pages in a real browser.

@@ -20,8 +20,8 @@ function parse(html, address) {
     getElementById: (id) => elements.get(id) ?? null,
     querySelector: (name) => (name === "main" ? document.main : null),
   });
-  const content = html.match(/<main>(.*)<\/main>/s)?.[1];
-  if (content !== undefined) document.main = { content, document, replaceWith };
+  const innerHTML = html.match(/<main>(.*)<\/main>/s)?.[1];
+  if (innerHTML !== undefined) document.main = { innerHTML, document, replaceWith };
   return document;
 }
 
@@ -126,8 +126,9 @@ export async function open(address) {
     skip: clock.skip,
     streams: new Set(),
     eventCount: 0,
-    shows: (text) => document.main.content.includes(text),
-    hasRefreshed: () => document.main !== firstMain,
+    refreshCount: 0,
+    shows: (text) => document.main.innerHTML.includes(text),
+    isRedrawn: () => document.main !== firstMain,
     isWarning: () => !document.getElementById("offline").hidden,
     setHidden(hidden) {
       document.hidden = hidden;
@@ -146,7 +147,7 @@ export async function open(address) {
     AbortController,
     EventSource: eventSourceFor(tab),
     DOMParser: class {
-      parseFromString = (text) => parse(text, address);
+      parseFromString = (text) => (tab.refreshCount++, parse(text, address));
     },
   });
   return tab;

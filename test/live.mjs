@@ -33,7 +33,7 @@ async function until(condition) {
 async function test(title, path, check) {
   console.log(title);
   const tab = await open(server + path);
-  await until(() => tab.hasRefreshed());
+  await until(() => tab.refreshCount > 0);
   await check(tab);
   await until(() => !tab.isWarning());
   tab.setHidden(true);
@@ -149,10 +149,21 @@ for (const silent of [["fetch"], ["stream"], ["fetch", "stream"]]) {
   });
 }
 
+await startFlash("quiet");
+await test("a page whose device is quiet is left as it is", "/devices/quiet", async (tab) => {
+  for (const count of [2, 3, 4]) {
+    tab.skip(30_000);
+    assert(!tab.isWarning());
+    await until(() => tab.refreshCount === count);
+    assert(!tab.isWarning() && !tab.isRedrawn() && tab.streams.size === 1);
+  }
+});
+
 await startFlash("hidden");
 await test("a hidden tab gives up its stream, and catches up", "/devices/hidden", async (tab) => {
   tab.setHidden(true);
-  assert.equal(tab.streams.size, 0);
+  tab.skip(30_000);
+  assert(tab.streams.size === 0 && !tab.isWarning());
   await sendByte("hidden", 0);
   tab.setHidden(false);
   await until(() => tab.shows("1 of 4 bytes"));
