@@ -7,6 +7,15 @@
   version, or if it has no firmware. So a new release makes no device old until one has taken it.
 - **Should the tracker keep an image's bytes?** The devices are simulated, so it doesn't. It hashes
   the chunks as they arrive, and keeps each image's version, size and checksum.
+- **Can two images have the same version?** Here they can, and both count as up to date though their
+  checksums differ. The tracker could refuse the second, or flag it.
+- **Should an abandoned flash time out?** Here it blocks its device until someone cancels it or
+  detaches the device, as after flash.sh is interrupted. A timeout could end a slow flash that's good.
+- **How much history should be kept?** Here it's all kept in memory, at about 400 bytes a flash. Once
+  memory is full, new flashes get 507, and the page and the list of a large bus can get 503. The
+  history could be trimmed, or moved to the store's disk tables, which are experimental.
+- **Must a full store have room to detach the whole bus?** Its reserve is the library's, and on a
+  full disk that holds about 1,900 detaches in mid-flash (rule 8). More would need our own reserve.
 
 ## Rules that must always hold
 1. A chunk is accepted only if it starts exactly where the previous one ended.
@@ -40,3 +49,4 @@
 - A detached device counts like any other in deciding which firmware is old.
 - A page lists 50 flashes, newest first, or 200 devices by id, and links to the rest. Times are UTC.
 - A page that has lost touch with the server says so within about a minute, and keeps trying.
+- One address can have 100 live pages open. Any more say that they may be out of date.

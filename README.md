@@ -46,8 +46,7 @@ That's null while a flash is in progress, and then `verified`, `checksum_mismatc
 A store that's full answers 507, but keeps a small reserve for detaches.
 
 A write that's repeated within a day, with the same `Idempotency-Key` header, gets its first reply
-again. It runs again if it was refused, or if it was a detach that a full store had no room to keep
-the key of.
+again. It runs again if it was refused, or if it was a detach made while the store was full.
 
 ## What's proved, and what's tested
 
@@ -96,6 +95,7 @@ names, images and chunks.
   loss or a failing disk.
 - That a detach is recorded when the disk or memory is full, that repeats don't use up the room for
   it, and that it's refused whole if even that can't be saved.
+- That a repeated write counts once, and that one address may use over 100,000 keys in a day.
 - That an open page refreshes as its devices change, and catches up after a slow reply, an outage, a
   connection that goes silent or being hidden. test/live.sh runs the page's script against the real
   server, with a stand-in for the browser. It's skipped if `nodejs` isn't installed. Nothing tests
