@@ -1,21 +1,7 @@
 # Notes
 
 ## Open questions
-- **Who may do what?** The spec names technicians and a supervisor, but forbids neither anything.
-  So there are no accounts, and anyone who can reach the server can use all of it.
-- **What is "old firmware"?** Here a device is old if another device of its model is on a higher
-  version, or if it has no firmware. So a new release makes no device old until one has taken it.
-- **Should the tracker keep an image's bytes?** The devices are simulated, so it doesn't. It hashes
-  the chunks as they arrive, and keeps each image's version, size and checksum.
-- **Can two images have the same version?** Here they can, and both count as up to date though their
-  checksums differ. The tracker could refuse the second, or flag it.
-- **Should an abandoned flash time out?** Here it blocks its device until someone cancels it or
-  detaches the device, as after flash.sh is interrupted. A timeout could end a slow flash that's good.
-- **How much history should be kept?** Here it's all kept in memory, at about 400 bytes a flash. Once
-  memory is full, new flashes get 507, and the page and the list of a large bus can get 503. The
-  history could be trimmed, or moved to the store's disk tables, which are experimental.
-- **Must a full store have room to detach the whole bus?** Its reserve is the library's, and on a
-  full disk that holds about 1,900 detaches in mid-flash (rule 8). More would need our own reserve.
+None.
 
 ## Rules that must always hold
 1. A chunk is accepted only if it starts exactly where the previous one ended.
@@ -32,17 +18,28 @@
 9. A device is never removed and never changes its model, and no number is used for two of its
    flashes.
 10. An open page refreshes whenever a device that it shows changes.
+11. A flash's `last_chunk` changes only when it accepts a chunk, and is then the time of that.
+12. flash.sh never sends a file's bytes into a flash of another image, and succeeds only if its own
+    image is verified.
 
 ## Other rules
+- An image's bytes aren't kept. They're hashed as they arrive.
+- A device is old if it has no firmware, or another device of its model is on a higher version. So a
+  new release makes no device old until one has taken it.
 - An id or a model is 1 to 64 lower-case letters, digits, `-` or `_`.
 - The bus has at most 10,000 devices.
-- There's no quota on idempotency keys. Each takes memory for a day, so they can fill the store.
+- The history is never trimmed, and there's no quota on idempotency keys.
 - A version is three numbers, compared as numbers. An image has from 1 to 2^56 bytes.
-- Any version may be flashed, even the current one or a lower one.
+- Any version may be flashed, even the current one or a lower one. Two images may have one version.
 - A device's flashes are numbered from 1, and a chunk or a cancel for any but the one in progress is
   refused.
 - A flash that was rolled back can't be resumed. One that's in progress outlasts a restart of the
   tracker, and never times out.
+- `last_chunk` is null before a flash's first chunk, and is kept when the flash ends. A flash that
+  was saved before there was a `last_chunk` has null, until it takes another chunk.
+- Both pages show the `last_chunk` of a flash in progress beside its progress, if it has one.
+- flash.sh resumes a flash in progress that has its version, size and checksum, and says so. If the
+  flash is of any other image, it changes nothing, says how to cancel it, and exits with 1.
 - A rollback of a device's first flash leaves it with no firmware.
 - A detach of a detached device, or an attach of an attached one, succeeds and changes nothing. The
   history has only flashes, and no attaches or detaches of an idle device.
