@@ -3,32 +3,10 @@
 import assert from "node:assert/strict";
 import { setTimeout as sleep } from "node:timers/promises";
 import vm from "node:vm";
+import { parse } from "./dom.mjs";
 
 const speedUp = 20; // for the page's timers
 const longTimer = 5000; // A timer of this many ms waits for `skip`, so it can't go off by chance.
-
-function parse(html, address) {
-  const elements = new Map();
-  for (const [tag, id] of html.matchAll(/<[^>]* id="([^"]*)"[^>]*>/g)) {
-    const href = tag.match(/ href="([^"]*)"/)?.[1];
-    elements.set(id, { href: href && new URL(href, address).href, hidden: / hidden\b/.test(tag) });
-  }
-
-  const document = Object.assign(new EventTarget(), {
-    hidden: false,
-    main: null,
-    getElementById: (id) => elements.get(id) ?? null,
-    querySelector: (name) => (name === "main" ? document.main : null),
-  });
-  const innerHTML = html.match(/<main>(.*)<\/main>/s)?.[1];
-  if (innerHTML !== undefined) document.main = { innerHTML, document, replaceWith };
-  return document;
-}
-
-function replaceWith(other) {
-  if (this.document.main !== this) return; // It has already been taken out.
-  this.document.main = other && Object.assign(other, { document: this.document });
-}
 
 // As in the HTML standard, this reconnects after a broken connection, and not after a refusal.
 const eventSourceFor = (tab) =>
@@ -119,16 +97,16 @@ export async function open(address) {
   assert(allowsOwnSite(response, "script-src") && allowsOwnSite(response, "connect-src"));
   const html = await response.text();
   const document = parse(html, address);
-  const firstMain = document.main;
   const clock = makeClock();
   const tab = {
+    document,
     network: fetch,
     skip: clock.skip,
     streams: new Set(),
     eventCount: 0,
     refreshCount: 0,
-    shows: (text) => document.main.innerHTML.includes(text),
-    isRedrawn: () => document.main !== firstMain,
+    shows: (text) => document.querySelector("main").textContent.includes(text),
+    isRedrawn: () => document.changeCount > 0,
     isWarning: () => !document.getElementById("offline").hidden,
     setHidden(hidden) {
       document.hidden = hidden;
