@@ -3,14 +3,7 @@ import assert from "node:assert/strict";
 import { createHash } from "node:crypto";
 import { setTimeout as sleep } from "node:timers/promises";
 import { open } from "./browser.mjs";
-
-const server = process.env.URL;
-
-async function call(method, path, body, type = "application/json") {
-  const headers = { "content-type": type };
-  const response = await fetch(`${server}/api/devices${path}`, { method, body, headers });
-  assert(response.ok, await response.text());
-}
+import { call, server, until } from "./helpers.mjs";
 
 // Registers a device, and starts a flash of "abcd" that takes a byte at a time.
 async function startFlash(id) {
@@ -21,13 +14,6 @@ async function startFlash(id) {
 
 const sendByte = (id, at) =>
   call("PUT", `/${id}/flashes/1/chunks/${at}?offset=${at}`, "abcd"[at], "application/octet-stream");
-
-async function until(condition) {
-  for (let tries = 0; !condition(); tries++) {
-    assert(tries < 3000, `this never came true: ${condition}`);
-    await sleep(10);
-  }
-}
 
 // Runs `check` on a page, once the refresh that its stream begins with is over.
 async function test(title, path, check) {
