@@ -16,10 +16,10 @@ const register = (id) => call("POST", "", JSON.stringify({ id, model: "valve" })
 const startFlash = (id, version) =>
   call("POST", `/${id}/flashes`, JSON.stringify({ version, size: file.length, sha256 }));
 
-// Sends the file's next `count` bytes, and returns the flash as it is then.
-function send(id, { number, chunks, received }, count) {
+// Sends the next `count` bytes, and returns the flash as it is then.
+function send(id, { number, chunks, received }, count, bytes = file) {
   const path = `/${id}/flashes/${number}/chunks/${chunks}?offset=${received}`;
-  return call("PUT", path, file.slice(received, received + count), "application/octet-stream");
+  return call("PUT", path, bytes.slice(received, received + count), "application/octet-stream");
 }
 
 const install = async (id, version) => send(id, await startFlash(id, version), file.length);
@@ -113,4 +113,143 @@ await test("a link keeps the focus and its device as rows go and come", async ()
   const listed = links(tab).slice(2).map((it) => it.textContent);
   assert.deepEqual(listed, ["valve-0", "valve-1a", "valve-2", "valve-3"]);
   assert(tab.shows("4 of 5 devices"));
+});
+
+// Returns a function that draws one of its arguments, in the same order on every run.
+function drawer(seed) {
+  return (...choices) => {
+    seed = createHash("sha256").update(`${seed}`).digest().readUInt32BE();
+    return choices[seed % choices.length];
+  };
+}
+
+// Makes any change that the API allows. A new device's row may come before, among or after others.
+async function takeStep(draw, ids) {
+  const added = `${draw("a", "valve-1", "valve-2", "z")}${ids.length}`;
+  const id = draw("valve-2", draw(...ids));
+  const { status, flash } = await call("GET", `/${id}`);
+  const post = (action) => () => call("POST", `/${id}/${action}`);
+  const version = draw("1.0.0", "1.9.0", "1.10.0");
+  const sendSome = () => send(id, flash, draw(1, 3, 10));
+  const steps = {
+    detached: [post("attach")],
+    idle: [() => startFlash(id, version), () => install(id, version), post("detach")],
+    flashing: [
+      ...Array(4).fill(sendSome),
+      () => send(id, flash, 10, "x".repeat(10)),
+      post(`flashes/${flash?.number}/cancel`),
+      post("detach"),
+    ],
+  };
+  await draw(...steps[status], () => (ids.push(added), register(added)))();
+}
+
+// Finds each word by where a reader would say that it is: under which heading, in which device's or
+// flash's row or else in which paragraph, and how far along. A word has the space before it.
+function words(tab) {
+  const found = new Map();
+  let heading = "";
+  let paragraph = 0;
+  for (const line of tab.document.querySelector("main").descendants) {
+    if (!/^(H1|H2|P|TH|TD)$/.test(line.nodeName)) continue;
+    if (line.nodeName.startsWith("H")) [heading, paragraph] = [line.textContent, 0];
+    const row = line.parentNode;
+    const place = row.nodeName === "TR"
+      ? `row ${row.firstChild.textContent}, cell ${row.childNodes.indexOf(line)}`
+      : `paragraph ${paragraph++}`;
+    for (const [part, node] of line.descendants.filter((it) => it.nodeName === "#text").entries()) {
+      for (const [count, word] of [...node.data.matchAll(/ ?\S+/g)].entries()) {
+        found.set(`${heading}, ${place}, word ${part}.${count}: ${word[0]}`, { node, word });
+      }
+    }
+  }
+  return found;
+}
+
+// Selects every word and focuses a link. Returns a function that checks them after a refresh.
+function mark(tab, draw) {
+  const { document } = tab;
+  document.ranges.clear();
+  const selections = [...words(tab)].map(([place, { node, word }]) => {
+    const range = document.select(node, word.index, word.index + word[0].length);
+    return { place, range, text: word[0] };
+  });
+  const before = links(tab).map((node) => ({ node, label: node.textContent, href: node.href }));
+  const focused = draw(...before);
+  focused.node.focus();
+
+  return () => {
+    const shown = words(tab);
+    for (const { place, range, text } of selections) {
+      assert(!shown.has(place) || `${range}` === text, `this is no longer selected: ${place}`);
+    }
+    const after = new Map(links(tab).map((node) => [node.textContent, node]));
+    for (const { node, label, href } of before) {
+      assert(!after.has(label) || after.get(label) === node, `${label} is another link now`);
+      if (href.endsWith(`/devices/${label}`) && document.contains(node)) {
+        assert(node.href === href && node.textContent === label, `${label}'s link leads elsewhere`);
+      }
+    }
+    if (after.has(focused.label)) {
+      assert(document.activeElement === focused.node, `${focused.label} lost the focus`);
+    }
+  };
+}
+
+async function followDrawnSteps(draw, paths, rounds) {
+  const ids = ["valve-1", "valve-2", "valve-3"];
+  for (const path of paths) await visit(path);
+  for (let round = 0; round < rounds; round++) {
+    const checks = tabs.map((tab) => mark(tab, draw));
+
+    // A hidden tab gets all of the round's changes in one refresh.
+    for (const tab of tabs) tab.setHidden(true);
+    for (let left = draw(1, 1, 2, 6); left > 0; left--) await takeStep(draw, ids);
+    const counts = tabs.map((tab) => tab.refreshCount);
+    for (const tab of tabs) tab.setHidden(false);
+
+    for (const [index, tab] of tabs.entries()) {
+      await until(() => tab.refreshCount > counts[index]);
+      assert.equal(content(tab.document), await freshContent(tab));
+      checks[index]();
+    }
+  }
+}
+
+const pages = ["/", "/?only_old=true", "/devices/valve-2"];
+
+await test("whatever happens on the bus, a refresh changes just what changed", async () => {
+  await followDrawnSteps(drawer(1), pages, 120);
+});
+
+await test("so does one in which a table comes or goes", async () => {
+  const tab = await visit("/?only_old=true&from=valve-3");
+  for (const [id, version] of [["valve-3", "1.0.0"], ["valve-1", "1.1.0"]]) {
+    const check = mark(tab, drawer(2));
+    await install(id, version);
+    await caughtUp(tab);
+    check();
+    assert.equal(tab.shows("There are no devices to show."), id === "valve-3");
+  }
+});
+
+await test("so does one that pushes rows onto the next page", async () => {
+  for (let count = 0; count < 195; count++) await register(`m${count}`);
+  for (let count = 0; count < 48; count++) await install("valve-2", "1.0.0");
+  await followDrawnSteps(drawer(3), pages, 25);
+  assert(link(tabs[0], "More devices") && link(tabs[2], "Older flashes"));
+});
+
+await test("so does one in which a count gains a digit or a comma", async () => {
+  const bytes = "x".repeat(1_000_000);
+  const image = { version: "1.0.0", size: bytes.length, sha256 };
+  let flash = await call("POST", "/valve-1/flashes", JSON.stringify(image));
+  const tab = await visit("/devices/valve-1");
+  for (const count of [999, 1, 99_000]) {
+    const check = mark(tab, drawer(4));
+    flash = await send("valve-1", flash, count, bytes);
+    await caughtUp(tab);
+    check();
+  }
+  assert(tab.shows("10%: 100,000 of 1,000,000 bytes"));
 });
