@@ -17,7 +17,9 @@ None.
    devices that become detached.
 9. A device is never removed and never changes its model, and no number is used for two of its
    flashes.
-10. An open page refreshes whenever a device that it shows changes.
+10. An open page refreshes whenever a device that it shows changes. It then shows just what a fresh
+    load would, and whatever didn't change is still in place, with its focus and its selection. A
+    link to one device never turns into a link to another.
 11. A flash's `last_chunk` changes only when it accepts a chunk, and is then the time of that.
 12. flash.sh never sends a file's bytes into a flash of another image, and succeeds only if its own
     image is verified.

@@ -55,6 +55,7 @@ fn device_table(listed: [Standing], only_old: Bool) -> Html {
     """
 }
 
+// live.js tells rows apart by their first cells.
 fn device_row(standing: Standing) -> Html {
   device = standing.device
   """

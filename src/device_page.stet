@@ -38,17 +38,17 @@ fn show(_: Anyone, request: Request, id: Name, wanted: Wanted) -> Response {
       <p><a href="/">All devices</a></p>
       <h1>{id}</h1>
       <p>Model {device.model}, {connection}</p>
-      <h2>Current image</h2>
-      {current_image(device.image)}
-      <h2>Flash in progress</h2>
-      {progress(device)}
-      <h2>History</h2>
-      {history_table(id, history.items, history.next)}
+      {section("Current image", current_image(device.image))}
+      {section("Flash in progress", progress(device))}
+      {section("History", history_table(id, history.items, history.next))}
       """
   })
 
   layout.respond(id, "/devices/{id}/events", content)
 }
+
+// live.js matches paragraphs within a section, so one section can grow without disturbing the next.
+fn section(heading: Str, content: Html) -> Html { "<section><h2>{heading}</h2>{content}</section>" }
 
 fn current_image(image: Image?) -> Html {
   installed = image else return "<p>No image has been verified on this device.</p>"
@@ -84,6 +84,7 @@ fn history_table(id: Str, rows: [Html], next: Str?) -> Html {
     """
 }
 
+// live.js tells rows apart by their first cells.
 fn history_row(number: Int, entry: EndedFlash) -> Html {
   previous = firmware_name(entry.previous)
   result: Html = match entry.outcome {

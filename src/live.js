@@ -1,5 +1,5 @@
 // Keeps a page up to date. The server only says that something has changed, so this fetches the
-// page again and swaps in its <main>.
+// page again and edits its <main> to match.
 const eventsUrl = document.getElementById("events").href;
 const offlineNotice = document.getElementById("offline");
 const pauseBetweenFetches = 200;
@@ -25,10 +25,74 @@ async function fetchMain() {
   }
 }
 
-// A swap loses the reader's focus and selection, so it's made only for a change.
-function show(main) {
-  const shown = document.querySelector("main");
-  if (main.innerHTML !== shown.innerHTML) shown.replaceWith(main);
+// Makes the node `shown` like `fresh`. A node that's replaced or moved loses the reader's focus,
+// selection and click, so this touches only what differs.
+function update(shown, fresh) {
+  if (shown.nodeName === "#text") return updateText(shown, fresh.data);
+  updateAttributes(shown, fresh);
+  updateChildren(shown, fresh);
+}
+
+function updateAttributes(shown, fresh) {
+  for (const name of shown.getAttributeNames()) {
+    if (fresh.getAttribute(name) === null) shown.removeAttribute(name);
+  }
+  for (const name of fresh.getAttributeNames()) {
+    const value = fresh.getAttribute(name);
+    if (shown.getAttribute(name) !== value) shown.setAttribute(name, value);
+  }
+}
+
+function updateChildren(shown, fresh) {
+  const present = childrenByKey(shown);
+  const wanted = childrenByKey(fresh);
+
+  // Removing these first means that no row has to be moved past one.
+  for (const [key, child] of present) {
+    if (!wanted.has(key)) child.remove();
+  }
+
+  let next = shown.firstChild;
+  for (const [key, freshChild] of wanted) {
+    const child = present.get(key) ?? freshChild;
+    if (child === next) next = child.nextSibling;
+    else shown.insertBefore(child, next);
+    if (child !== freshChild) update(child, freshChild);
+  }
+}
+
+// A row is known by its first cell, which names its device or its flash. Any other node is known by
+// its place among those of its kind, so a part whose length varies needs a <section> of its own.
+function childrenByKey(parent) {
+  const children = new Map();
+  const counts = new Map();
+  for (const child of parent.childNodes) {
+    const kind = child.nodeName === "TR" ? `TR ${child.firstChild.textContent}` : child.nodeName;
+    counts.set(kind, (counts.get(kind) ?? 0) + 1);
+    children.set(`${kind} ${counts.get(kind)}`, child);
+  }
+  return children;
+}
+
+// Splits a text into words and the characters between them. 1,000,000 and 1.0.0 are one word each,
+// so that a number can grow without shifting the words after it.
+const words = (text) => text.match(/\w+(?:[.,]\d+)*|\W/gu) ?? [];
+
+// This goes a word at a time, so that a size stays selected while the counts beside it change.
+function updateText(node, text) {
+  if (node.data === text) return;
+  const present = words(node.data);
+  let at = 0;
+  for (const [index, word] of words(text).entries()) {
+    const old = present[index] ?? "";
+    if (word !== old) {
+      // Done in one step, this would stretch a selection that starts right after the word.
+      node.insertData(at, word);
+      node.deleteData(at + word.length, old.length);
+    }
+    at += word.length;
+  }
+  node.deleteData(at, node.data.length - at);
 }
 
 // Fetches go one at a time, so that a slow reply can't replace a newer one.
@@ -39,7 +103,7 @@ async function refresh() {
   while (isStale) {
     isStale = false;
     try {
-      show(await fetchMain());
+      update(document.querySelector("main"), await fetchMain());
       offlineNotice.hidden = events?.readyState === EventSource.OPEN;
       await sleep(pauseBetweenFetches);
     } catch {

@@ -55,11 +55,6 @@ class Node {
     this.parentNode.childNodes.splice(this.parentNode.childNodes.indexOf(this), 1);
     this.parentNode = null;
   }
-
-  replaceWith(node) {
-    this.parentNode?.insertBefore(node, this);
-    this.remove();
-  }
 }
 
 class Text extends Node {
