@@ -46,6 +46,7 @@ data FlashReply {
   chunks: Int,
   received: Int,
   started: Moment,
+  last_chunk: Moment?,
   ended: Moment? = none,
   outcome: Outcome? = none,
 }
@@ -59,6 +60,7 @@ fn flash_reply(number: Int, flash: Flash) -> FlashReply {
     chunks: flash.chunks,
     received: flash.received,
     started: flash.started,
+    last_chunk: flash.last_chunk,
   }
 }
 

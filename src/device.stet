@@ -74,6 +74,7 @@ pub fn Device.start_flash(edit self, image: Image, now: Moment) {
       and flash.image == image
       and flash.started == now
       and flash.chunks == 0
+      and flash.last_chunk is none
       and flash.has_received([])
   }
 
@@ -100,11 +101,11 @@ pub fn Device.receive(edit self, number: Int, chunk: Chunk, now: Moment) -> Ende
   claim if succeeds and old @activity is :flashing(flash) {
     if chunk.offset + chunk.bytes.size == flash.image.size {
       result is some(entry)
-        and entry.flash.follows(flash, chunk)
+        and entry.flash.follows(flash, chunk, now)
         and entry.ended == now
         and entry.previous == old @image
     } else {
-      result is none and @activity is :flashing(continued) and continued.follows(flash, chunk)
+      result is none and @activity is :flashing(continued) and continued.follows(flash, chunk, now)
     }
   }
 
@@ -130,7 +131,7 @@ pub fn Device.receive(edit self, number: Int, chunk: Chunk, now: Moment) -> Ende
   }
 
   var flash = @flash_in_progress(number)
-  flash.add(chunk)
+  flash.add(chunk, now)
   if not flash.is_complete() {
     @activity = :flashing(flash)
     return none

@@ -13,6 +13,8 @@ pub type Flash {
   pub readonly started: Moment,
   pub readonly chunks: Size,    // how many have been accepted
   pub readonly received: Size,  // how many bytes those held
+  // When the latest was accepted. It's none before the first, and in rows from before this field.
+  pub readonly last_chunk: Moment? = none,
   saved_hash: [u8; 106],
 }
   claim @chunks <= @received <= @image.size
@@ -27,7 +29,7 @@ pub spec fn Flash.has_received(self, bytes: [u8]) -> Bool {
 
 pub fn Flash.new(image: Image, now: Moment) -> Flash {
   claim result.image == image and result.started == now
-  claim result.chunks == 0 and result.has_received([])
+  claim result.chunks == 0 and result.last_chunk is none and result.has_received([])
 
   Flash { image, started: now, chunks: 0, received: 0, saved_hash: Sha256.new().save_state() }
 }
@@ -39,18 +41,19 @@ pub spec fn Flash.is_continued_by(self, chunk: Chunk) -> Bool {
     and chunk.offset < chunk.offset + chunk.bytes.size <= @image.size
 }
 
-// True if this is the same flash as `earlier`, and has counted `chunk` too.
-pub spec fn Flash.follows(self, earlier: Flash, chunk: Chunk) -> Bool {
+// True if this is the same flash as `earlier`, and has accepted `chunk` too, at `now`.
+pub spec fn Flash.follows(self, earlier: Flash, chunk: Chunk, now: Moment) -> Bool {
   @image == earlier.image
     and @started == earlier.started
     and @chunks == chunk.number + 1
     and @received == chunk.offset + chunk.bytes.size
+    and @last_chunk == some(now)
 }
 
-pub fn Flash.add(edit self, chunk: Chunk) {
+pub fn Flash.add(edit self, chunk: Chunk, now: Moment) {
   claim succeeds == (old self).is_continued_by(chunk)
   claim if fails { identical(self, old self) }
-  claim if succeeds { @follows(old self, chunk) }
+  claim if succeeds { @follows(old self, chunk, now) }
 
   // No byte is skipped, repeated or reordered on its way to the checksum.
   claim every earlier: [u8] {
@@ -78,6 +81,7 @@ pub fn Flash.add(edit self, chunk: Chunk) {
   @saved_hash = hash.save_state()
   @received += chunk.bytes.size
   @chunks += 1
+  @last_chunk = now
 }
 
 pub fn Flash.is_complete(self) -> Bool { @received == @image.size }

@@ -494,6 +494,63 @@ test "the API and the page say when a flash started, and when and how it ended" 
   })
 }
 
+// The `last_chunk` of v1's first flash, as JSON, which each route that shows it has to agree on.
+fn last_chunk() -> Text {
+  time = anonymous().get("/api/devices/v1/flashes/1").json_at("last_chunk")
+  if device("v1").text_at("status") == "flashing" {
+    expect device("v1").json_at("flash.last_chunk") == time
+    expect anonymous().get("/api/devices").json_at("devices.0.device.flash.last_chunk") == time
+  }
+
+  time
+}
+
+test "last_chunk is the time of the latest chunk that was accepted, and nothing else moves it" {
+  with_server(() => {
+    _ = register("v1")
+    expect start_flash("v1", "abcdefghij", 1).json_at("last_chunk") == "null"
+    expect last_chunk() == "null"
+
+    move_clock(1h)
+    client = anonymous().with_header("idempotency-key", "k")
+    path = "/api/devices/v1/flashes/1/chunks/0?offset=0"
+    first = client.call_with_bytes("PUT", path, "abc")
+    expect first.text_at("last_chunk").starts_with("2027-03-01T10:00:00.")
+    time = first.json_at("last_chunk")
+    expect last_chunk() == time
+
+    move_clock(1m)
+    expect client.call_with_bytes("PUT", path, "abc").body == first.body and last_chunk() == time
+    expect is_refused(send_chunk("v1", 1, 1, 4, "e"), "out_of_order") and last_chunk() == time
+    expect is_refused(send_chunk("v1", 1, 1, 3, "defghijk"), "past_end") and last_chunk() == time
+    expect send_chunk("v1", 1, 1, 3, "").status() == 400 and last_chunk() == time
+    power_loss()
+    start([])
+    expect last_chunk() == time
+
+    if each(true, false) {
+      expect post("v1", "detach").status() == 200
+    } else {
+      expect post("v1", "flashes/1/cancel").json_at("last_chunk") == time
+    }
+
+    expect last_chunk() == time
+    _ = post("v1", "attach")
+    expect start_flash("v1", "abcdefghij", 1).json_at("last_chunk") == "null"
+  })
+}
+
+test "each chunk moves last_chunk, even one that ends its flash" {
+  with_server(() => {
+    half_flash()
+    move_clock(90m)
+    time = send_chunk("v1", 2, 1, 2, each("c", "cd", "cx").bytes).text_at("last_chunk")
+    expect time.starts_with("2027-03-01T10:30:00.")
+    move_clock(1h)
+    expect anonymous().get("/api/devices/v1/flashes/2").text_at("last_chunk") == time
+  })
+}
+
 test "a first flash that's rolled back never shows as the device's image" {
   with_server(() => {
     _ = register("v1")

@@ -108,6 +108,21 @@ pub State is saved_state.Stored {
     kept_history = tx.keeps_rule("history is never rewritten", is_fixed)
     proved require kept_history
 
+    timed_in_progress = devices.all_changes(before.devices, (_, was, now) => {
+      device = now else return true
+      :flashing(flash) = device.activity else return true
+      has_true_last_chunk(flash, was, tx.now)
+    })
+
+    timed_in_history = history.all_changes(before.history, ((id, _), _, now) => {
+      entry = now else return true
+      has_true_last_chunk(entry.flash, before.devices.get(id), tx.now)
+    })
+
+    timed = timed_in_progress and timed_in_history
+    kept_times = tx.keeps_rule("a flash says when its latest chunk was accepted", timed)
+    proved require kept_times
+
     announced = devices.all_changes(before.devices, (id, _, _) => {
       after.revision(id) > before.revision(id)
         and after.revision(whole_bus) > before.revision(whole_bus)
@@ -184,6 +199,16 @@ fn continues(later: Flash, earlier: Flash) -> Bool {
       and later.started == earlier.started
       and later.chunks > earlier.chunks
       and later.received > earlier.received)
+}
+
+// True if `flash` has the `last_chunk` that it should, when it's saved at `now` for a device that
+// was `earlier`.
+fn has_true_last_chunk(flash: Flash, earlier: Device?, now: Moment) -> Bool {
+  if earlier?.activity is some(:flashing(was)) {
+    flash.last_chunk == if flash.chunks > was.chunks { some(now) } else { was.last_chunk }
+  } else {
+    flash.last_chunk is none
+  }
 }
 
 // True if the device `earlier` had a flash in progress, which ended as `entry` says and left it as

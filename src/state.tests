@@ -148,8 +148,8 @@ test "an entry has to have the outcome that its flash had" {
 test "an entry has to have its own flash, time and previous image" {
   (device, entry) = ended_by(each(Outcome.all))
   var other = Flash(image_of("abcd"), now + 1s)
-  other.add(Chunk { number: 0, offset: 0, bytes: "ab" })
-  other.add(Chunk { number: 1, offset: 2, bytes: "cd" })
+  other.add(Chunk { number: 0, offset: 0, bytes: "ab" }, now)
+  other.add(Chunk { number: 1, offset: 2, bytes: "cd" }, now)
   forged = each(
     EndedFlash { ..entry, flash: other },
     EndedFlash { ..entry, ended: now + 1ms },
@@ -185,6 +185,19 @@ test "history is never rewritten" {
   edited = EndedFlash { ..entry, outcome: :canceled }
   expect broken_rule(before, state => state.history.put(("v1", 1), edited)) == rule
   expect broken_rule(before, state => state.history.remove(("v1", 1))) == rule
+}
+
+test "a flash says when its latest chunk was accepted" {
+  rule = "a flash says when its latest chunk was accepted"
+  var device = half_flashed().device("v1")
+  chunk = Chunk { number: 1, offset: 2, bytes: each("c", "cd", "cx").bytes }
+  time = now + each(-1ms, 0ms, 1ms)
+  ended = device.receive(1, chunk, time).map(entry => EndedFlash { ..entry, ended: now })
+  expect broken_rule(half_flashed(), state => state.save_device("v1", device, ended))
+    == if time == now { none } else { some(rule) }
+
+  // A flash that's only starting has had no chunk.
+  expect broken_rule(State {}, state => state.save_device("v1", sent(["ab"]), none)) == rule
 }
 
 test "a change to a device is announced to its pages" {
