@@ -4,7 +4,7 @@ import server/http { Anyone, Request, Response }
 import server/updates
 import server/verbs { Verbs }
 import ./device { Device }
-import ./layout { firmware_name, percent_done }
+import ./layout { firmware_name, last_chunk_note, percent_done }
 import ./state { database, whole_bus }
 import ./survey { Standing, survey }
 
@@ -75,6 +75,7 @@ fn status(device: Device) -> Text {
   match device.activity {
     :detached => "Detached"
     :idle => "Idle"
-    :flashing(flash) => "Flashing {flash.image.version}: {percent_done(flash)}%"
+    :flashing(flash) =>
+      "Flashing {flash.image.version}: {percent_done(flash)}%{last_chunk_note(flash)}"
   }
 }

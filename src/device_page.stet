@@ -7,7 +7,7 @@ import server/verbs { Verbs }
 import ./device { Activity, Device, EndedFlash, Name, Outcome }
 import ./flash { Flash }
 import ./image { Image }
-import ./layout { firmware_name, percent_done }
+import ./layout { firmware_name, last_chunk_note, percent_done, when }
 import ./state { database }
 
 const history_page_size = 50
@@ -63,7 +63,7 @@ fn progress(device: Device) -> Html {
   """
     <p>Flash {device.last_flash}, to <strong>{flash.image.version.text()}</strong>, started {when(flash.started)}</p>
     <progress aria-label="Bytes received" value="{flash.received}" max="{flash.image.size}"></progress>
-    <p>{percent_done(flash)}%: {amount_received(flash)}, in {flash.chunks.with_noun("chunk", "chunks")}</p>
+    <p>{percent_done(flash)}%: {amount_received(flash)}, in {flash.chunks.with_noun("chunk", "chunks")}{last_chunk_note(flash)}</p>
     """
 }
 
@@ -110,10 +110,4 @@ fn amount_received(flash: Flash) -> Text {
 
 fn bytes(count: Int) -> Text {
   "{count.with_commas()} {if count == 1 { "byte" } else { "bytes" }}"
-}
-
-// As in "2027-03-01 09:00:00 UTC".
-fn when(moment: Moment) -> Text {
-  timestamp = "{moment}".replace("T", " ")
-  "{timestamp.cut('.').0} UTC"
 }

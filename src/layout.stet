@@ -40,3 +40,14 @@ pub fn firmware_name(image: Image?) -> Text {
 
 // This rounds down, so that only a flash with all of its bytes shows 100%.
 pub fn percent_done(flash: Flash) -> Int { flash.received * 100 / flash.image.size }
+
+// This follows a flash's progress, to tell an abandoned flash from a slow one.
+pub fn last_chunk_note(flash: Flash) -> Text {
+  if flash.last_chunk is some(moment) { ", last chunk at {when(moment)}" } else { "" }
+}
+
+// As in "2027-03-01 09:00:00 UTC".
+pub fn when(moment: Moment) -> Text {
+  timestamp = "{moment}".replace("T", " ")
+  "{timestamp.cut('.').0} UTC"
+}

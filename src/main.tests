@@ -551,6 +551,28 @@ test "each chunk moves last_chunk, even one that ends its flash" {
   })
 }
 
+test "both pages show the time of a flash's latest chunk, while it has one and is in progress" {
+  with_server(() => {
+    _ = register("v1")
+    _ = start_flash("v1", "abcd", 1)
+    expect page("/").contains("<td>Flashing 1.0.0: 0%</td>")
+    expect page("/devices/v1").contains("<p>0%: 0 of 4 bytes, in 0 chunks</p>")
+
+    for offset in 0..2 {
+      move_clock(1h)
+      _ = send_chunk("v1", 1, offset, offset, "a")
+    }
+
+    move_clock(1m)
+    note = "last chunk at 2027-03-01 11:00:00 UTC"
+    expect page("/").contains("<td>Flashing 1.0.0: 50%, {note}</td>")
+    expect page("/devices/v1").contains("<p>50%: 2 of 4 bytes, in 2 chunks, {note}</p>")
+
+    _ = post("v1", "detach")
+    expect not page("/").contains("last chunk") and not page("/devices/v1").contains("last chunk")
+  })
+}
+
 test "a first flash that's rolled back never shows as the device's image" {
   with_server(() => {
     _ = register("v1")
