@@ -42,6 +42,11 @@ None.
 - Both pages show the `last_chunk` of a flash in progress beside its progress, if it has one.
 - flash.sh resumes a flash in progress that has its version, size and checksum, and says so. If the
   flash is of any other image, it changes nothing, says how to cancel it, and exits with 1.
+- flash.sh resumes a flash even if another run is still sending it. Whichever run loses the race
+  for a chunk exits with 1, and the other goes on.
+- flash.sh's image is its file as it was at the start. If the bytes still to be sent are changed
+  during the run, the image isn't verified, and it exits with 1.
+- A repeat gets its first reply as it was sent, so one from before there was a `last_chunk` has none.
 - A rollback of a device's first flash leaves it with no firmware.
 - A detach of a detached device, or an attach of an attached one, succeeds and changes nothing. The
   history has only flashes, and no attaches or detaches of an idle device.

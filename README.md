@@ -25,6 +25,13 @@ Then unplug it in the middle of the next flash, which leaves it on 1.0.0:
     PAUSE=0.3 ./flash.sh valve-1 1.1.0 /tmp/firmware.bin &
     sleep 2; curl -X POST 127.0.0.1:8080/api/devices/valve-1/detach
 
+If flash.sh is interrupted, run the same command again, and it resumes the flash. If the device is
+in the middle of another image, it changes nothing, and prints a command that would cancel that.
+A flash never times out, so to spot an abandoned one, look at the time of its last chunk on either
+page.
+
+**"Up to date" compares only versions.** Two different images with one version both count.
+
 ## The API
 
 | Request | What it does |
@@ -43,10 +50,28 @@ The last chunk ends the flash, and gets 200 even if the checksum is wrong, so **
 That's null while a flash is in progress, and then `verified`, `checksum_mismatch`, `detached` or
 `canceled`. A refused request changes nothing, and its `error` says why: `out_of_order`, `past_end`,
 `already_flashing`, `not_in_progress`, `detached` or `id_taken` with 409, or `empty_chunk` with 400.
-A store that's full answers 507, but keeps a small reserve for detaches.
+
+A flash's `last_chunk` is the time when its latest chunk was accepted, or null before the first.
 
 A write that's repeated within a day, with the same `Idempotency-Key` header, gets its first reply
 again. It runs again if it was refused, or if it was a detach made while the store was full.
+
+## Memory, and a full store
+
+Everything is kept in memory as well as on disk. The limit is `STET_MEMORY`, as in `STET_MEMORY=2G`,
+or else the container's or the machine's memory.
+
+- **A flash takes about 400 bytes, for good,** whatever its size. The history is never trimmed.
+- **An idempotency key takes about 850 bytes, for a day,** and keys have no quota. So 200,000 chunks
+  with keys take about 170 MB. flash.sh sends none.
+
+Once three quarters of the limit is in use, or the disk is full, writes that add data get 507 and
+change nothing. With memory full, a large bus's page and list can get 503 too, though a device's
+page still works. Writes work again as keys expire, or after a restart with a higher limit.
+
+A full store keeps a reserve for detaches. **On a full disk it holds about 1,500 in mid-flash** (from
+1,200 to over 2,000 in trials), and with 256M of memory full it held 9,000. Past that, a detach gets
+507 and has to be sent again.
 
 ## What's proved, and what's tested
 
@@ -55,6 +80,7 @@ Run `stet prove --thorough`, and then `stet test --thorough --scripts`.
 **Proved of a device, for every input:**
 - A flash in progress accepts a chunk exactly when it has the next number, starts where the previous
   one ended, isn't empty, and stays within the declared size. A refused chunk changes nothing.
+- A flash starts with no `last_chunk`, and each chunk that it accepts sets that to the chunk's time.
 - A flash replaces its device's image exactly when all of its bytes have arrived, and the SHA-256 of
   its chunks, joined in order, is the declared one.
 - A detach or a cancel ends the flash, and leaves the device on the image that it had.
@@ -66,6 +92,8 @@ Run `stet prove --thorough`, and then `stet test --thorough --scripts`.
 - A device is never removed, and keeps its model. Its flashes are numbered from 1, as they start.
 - Its image changes only to a verified one, and a verified one is always put on it.
 - A flash keeps its image and its start, and its counts never go down, until it's in the history.
+- A flash's `last_chunk` starts as null. It changes only in a save that adds a chunk to it, and is
+  then the time of that save. That includes the save that puts it in the history.
 - A new entry in the history is of the flash that was in progress, and has the outcome that it had,
   the time of that save and the image before it. No entry is ever edited or removed.
 - Each change to a device raises the counters that its page and the bus's page watch.
@@ -95,8 +123,16 @@ names, images and chunks.
   loss or a failing disk.
 - That a detach is recorded when the disk or memory is full, that repeats don't use up the room for
   it, and that it's refused whole if even that can't be saved.
-- That a repeated write counts once, and that one address may use over 100,000 keys in a day.
+- That a repeated write counts once and doesn't move `last_chunk`, and that one address may use over
+  100,000 keys in a day.
+- That flash.sh resumes a flash of its own image, leaves any other alone, and succeeds only if its
+  image is verified.
+- That data from before there was a `last_chunk` opens.
 - That an open page refreshes as its devices change, and catches up after a slow reply, an outage, a
-  connection that goes silent or being hidden. test/live.sh runs the page's script against the real
-  server, with a stand-in for the browser. It's skipped if `nodejs` isn't installed. Nothing tests
-  the pages in a real browser.
+  connection that goes silent or being hidden.
+- That a refresh leaves a page as a fresh load would be, and keeps each link and word that didn't
+  change, with its focus and its selection.
+
+For those last two, test/live.sh and test/in_place.sh run the page's script against the real server,
+with a stand-in for the browser. They're skipped if `nodejs` isn't installed. Nothing tests the
+pages in a real browser.
