@@ -46,7 +46,8 @@ None.
   for a chunk exits with 1, and the other goes on.
 - flash.sh's image is its file as it was at the start. If the bytes still to be sent are changed
   during the run, the image isn't verified, and it exits with 1.
-- A repeat gets its first reply as it was sent, so one from before there was a `last_chunk` has none.
+- A repeat gets its first reply as it was sent, so a reply from before there was a `last_chunk`
+  lacks that field.
 - A rollback of a device's first flash leaves it with no firmware.
 - A detach of a detached device, or an attach of an attached one, succeeds and changes nothing. The
   history has only flashes, and no attaches or detaches of an idle device.

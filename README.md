@@ -69,8 +69,8 @@ Once three quarters of the limit is in use, or the disk is full, writes that add
 change nothing. With memory full, a large bus's page and list can get 503 too, though a device's
 page still works. Writes work again as keys expire, or after a restart with a higher limit.
 
-A full store keeps a reserve for detaches. **On a full disk it holds about 1,500 in mid-flash** (from
-1,200 to over 2,000 in trials), and with 256M of memory full it held 9,000. Past that, a detach gets
+A full store keeps a reserve for detaches. **On a full disk it holds about 1,500 in mid-flash,** or
+from 1,200 to over 2,000 in trials. With 256M of memory full it held 9,000. Past that, a detach gets
 507 and has to be sent again.
 
 ## What's proved, and what's tested
