@@ -1,7 +1,9 @@
 # Notes
 
 ## Open questions
-None.
+- Should a withdrawal work when the store is full? Rule 8 keeps the reserve for detaches, and a
+  withdrawal may roll back more flashes than it holds. So for now one that there's no room for gets
+  507, changes nothing, and has to be sent again.
 
 ## Rules that must always hold
 1. A chunk is accepted only if it starts exactly where the previous one ended.
@@ -17,22 +19,36 @@ None.
    devices that become detached.
 9. A device is never removed and never changes its model, and no number is used for two of its
    flashes.
-10. An open page refreshes whenever a device that it shows changes. It then shows just what a fresh
-    load would, and whatever didn't change is still in place, with its focus and its selection. A
-    link to one device never turns into a link to another.
+10. An open page refreshes whenever what it shows changes, also by a publication or a withdrawal. It
+    then shows just what a fresh load would, and whatever didn't change is still in place, with its
+    focus and its selection. A link to one device never turns into a link to another.
 11. A flash's `last_chunk` changes only when it accepts a chunk, and is then the time of that.
 12. flash.sh never sends a file's bytes into a flash of another image, and succeeds only if its own
     image is verified.
+13. Once a model has a release, its devices start flashes only of its releases. No flash of a
+    withdrawn release starts, stays in progress or becomes verified.
+14. A release is never removed and never changes its image, and a withdrawal is never undone.
+15. A device whose model has releases is up to date exactly when it's on the target's image. The
+    target is the model's highest release that isn't withdrawn.
+16. A withdrawal rolls back every flash in progress of that image on that model's devices, all
+    together or not at all, and no others. A device that's already on the image keeps it.
 
 ## Other rules
 - An image's bytes aren't kept. They're hashed as they arrive.
-- A device is old if it has no firmware, or another device of its model is on a higher version. So a
-  new release makes no device old until one has taken it.
+- If its model has no releases, a device is old if it has no firmware, or another device of its
+  model is on a higher version. Its own page then doesn't say whether it's old.
 - An id or a model is 1 to 64 lower-case letters, digits, `-` or `_`.
 - The bus has at most 10,000 devices.
 - The history is never trimmed, and there's no quota on idempotency keys.
 - A version is three numbers, compared as numbers. An image has from 1 to 2^56 bytes.
-- Any version may be flashed, even the current one or a lower one. Two images may have one version.
+- A device may be flashed with its current version or a lower one. Until its model has a release,
+  it takes any image, and two images may have one version.
+- An image is a release only if its version, size and checksum all match. So a withdrawal leaves
+  alone a flash of other bytes under that version, or of those bytes under another.
+- A flash that's in progress when its model gets its first release goes on, whatever its image. If
+  that image is later published and withdrawn, it's rolled back like any other.
+- `detached` and `already_flashing` come before `not_released` and `withdrawn`.
+- A release may be lower than the target, or have the same bytes as another.
 - A device's flashes are numbered from 1, and a chunk or a cancel for any but the one in progress is
   refused.
 - A flash that was rolled back can't be resumed. One that's in progress outlasts a restart of the
@@ -51,7 +67,10 @@ None.
 - A rollback of a device's first flash leaves it with no firmware.
 - A detach of a detached device, or an attach of an attached one, succeeds and changes nothing. The
   history has only flashes, and no attaches or detaches of an idle device.
-- A detached device counts like any other in deciding which firmware is old.
-- A page lists 50 flashes, newest first, or 200 devices by id, and links to the rest. Times are UTC.
+- A detached device counts like any other in deciding which firmware is old, and as being on its
+  release. A device that's flashing counts as on one release and as flashing another, or the same.
+- A page lists 50 flashes, newest first, or 200 devices by id, and links to the rest. A model's page
+  lists all of its releases, and there's no limit on those. Times are UTC.
+- Every valid name has a model's page and a list of releases, even if no device has that model.
 - A page that has lost touch with the server says so within about a minute, and keeps trying.
 - One address can have 100 live pages open. Any more say that they may be out of date.
