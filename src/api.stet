@@ -7,6 +7,7 @@ import server/verbs { Verbs }
 import ./device { Device, DeviceRefusal, EndedFlash, Name, Outcome }
 import ./flash { Chunk, ChunkRefusal, Flash }
 import ./image { Image, Version }
+import ./release { Release, highest_first, target_of }
 import ./state { database, State }
 import ./survey { survey }
 
@@ -24,6 +25,9 @@ pub fn add_routes(edit router: http.Router<()>) {
   router.with(http.Options { max_body: max_chunk_size }, group => {
     group.write("PUT /api/devices/:id/flashes/:flash/chunks/:number", receive_chunk)
   })
+
+  router.read("GET /api/models/:model/releases", list_releases)
+  router.write("POST /api/models/:model/releases", publish)
 }
 
 data DeviceReply { id: Text, model: Text, status: Text, image: Image?, flash: FlashReply? }
@@ -194,6 +198,38 @@ fn cancel_flash(_: Anyone<NoLimit>, request: Request, id: Name, flash: Size) -> 
     ended = device.cancel_flash(flash, tx.now) catch refusal { fail device_error(refusal) }
     state.save_device(id, device, ended)
     http.json_of(200, ended_flash_reply(flash, ended))
+  })
+}
+
+data ReleaseReply { model: Text, image: Image, published: Moment, withdrawn: Moment? }
+ReleaseReply is Json { writes_null = true }
+
+fn release_reply(model: Str, version: Version, release: Release) -> ReleaseReply {
+  ReleaseReply {
+    model,
+    image: release.image(version),
+    published: release.published,
+    withdrawn: release.withdrawn,
+  }
+}
+
+data ReleasesReply { target: Version?, releases: List<ReleaseReply> }
+ReleasesReply is Json { writes_null = true }
+
+fn list_releases(_: Anyone, request: Request, model: Name) -> ReleasesReply {
+  database.read(request, state => {
+    releases = highest_first(state.releases, model)
+    ReleasesReply {
+      target: target_of(state.releases, model),
+      releases: releases.map(((version, release)) => release_reply(model, version, release)),
+    }
+  })
+}
+
+fn publish(_: Anyone<NoLimit>, request: Request, model: Name, image: Image) -> Response {
+  database.write(request, rules.no_caller(), (state, tx) => {
+    release = state.publish(model, image, tx.now)
+    Created(release_reply(model, image.version, release)).respond()
   })
 }
 

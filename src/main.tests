@@ -7,6 +7,7 @@ import server/scenarios {
   start, stored_rows, wait,
 }
 import ./helpers { image_of }
+import ./image { Image, Version }
 
 with scenarios
 
@@ -125,8 +126,10 @@ test "an image needs a version, a size of at least 1 and a checksum" {
       ("size", ":1,", ":0,"),
       ("sha256", "ca97", ""),
     ] {
-      reply = anonymous().post("/api/devices/v1/flashes", good.replace(from, to))
-      expect reply.status() == 400 and reply.text_at("field") == field
+      for path in ["/api/devices/v1/flashes", "/api/models/valve/releases"] {
+        reply = anonymous().post(path, good.replace(from, to))
+        expect reply.status() == 400 and reply.text_at("field") == field
+      }
     }
   })
 }
@@ -681,5 +684,79 @@ test "a large bus comes in pages, which keep their filter" {
     expect second.count("/devices/") == 2 and second.contains("/devices/v300")
     expect not second.contains("More devices")
     expect page(link(page("/"), "More devices")).count("/devices/") == 3
+  })
+}
+
+// The tests of releases use these files. Unless one says otherwise, A is 1.9.0 and B is 1.10.0.
+const file_a = "aaaa"
+const file_b = "bbbbbb"
+const file_x = "xxxxxx"
+
+fn image_as(file: Str, version: Str) -> Image {
+  Image { ..image_of(file), version: Version.read(version) else panic("not a version") }
+}
+
+// Starts the server with three valves and a pump, which have no firmware.
+fn with_bus(scenario: fn()) {
+  with_server(() => {
+    for id in ["valve-1", "valve-2", "valve-3"] { _ = register(id) }
+    _ = register("pump-1", "pump")
+    scenario()
+  })
+}
+
+fn publish(model: Str, file: Str, version: Str) -> Reply {
+  anonymous().post("/api/models/{model}/releases", json.encode(image_as(file, version)))
+}
+
+fn publish_a_and_b() {
+  expect publish("valve", file_a, "1.9.0").status() == 201
+  expect publish("valve", file_b, "1.10.0").status() == 201
+}
+
+fn releases(model: Str) -> Reply { anonymous().get("/api/models/{model}/releases") }
+
+test "a model's releases are listed highest first, in whatever order they were published" {
+  with_bus(() => {
+    first = publish("valve", file_b, "1.10.0")
+    expect first.status() == 201 and first.text_at("model") == "valve"
+    expect first.json_at("image") == json.encode(image_as(file_b, "1.10.0"))
+    expect first.text_at("published").starts_with("2027-03-01T09:00:00.")
+    expect first.json_at("withdrawn") == "null"
+    for version in ["1.9.0", "0.4294967295.0", "1.9.256"] { _ = publish("valve", file_a, version) }
+
+    // These have no devices, and their rows are on either side of valve's.
+    for model in ["valv", "valve2"] { expect publish(model, file_x, "2.0.0").status() == 201 }
+
+    power_loss()
+    start([])
+    listed = releases("valve")
+    expect listed.text_at("target") == "1.10.0" and listed.int_at("releases.size") == 4
+    expect listed.json_at("releases.0") == first.body
+    for at, version in ["1.10.0", "1.9.256", "1.9.0", "0.4294967295.0"] {
+      expect listed.text_at("releases.{at}.image.version") == version
+    }
+
+    expect releases("fan").body == `{"target":null,"releases":[]}`
+    expect releases("Valve").status() == 404 and publish("Valve", file_a, "1.0.0").status() == 404
+  })
+}
+
+test "a version can be published once for each model" {
+  with_bus(() => {
+    publish_a_and_b()
+    before = copy releases("valve").body
+    expect is_refused(publish("valve", each(file_x, file_b), "1.10.0"), "version_taken")
+    expect releases("valve").body == before
+    expect publish("pump", file_x, "1.10.0").status() == 201
+  })
+}
+
+test "of several files that are published as one version at once, one is" {
+  with_bus(() => {
+    files = [file_a, file_b, file_x]
+    replies = simulate(only: [], () => tasks.map_index(3, at => publish("fan", files[at], "1.0.0")))
+    expect replies.count(reply => is_refused(reply, "version_taken")) == 2
+    expect replies.any(reply => reply.body == releases("fan").json_at("releases.0"))
   })
 }

@@ -4,7 +4,8 @@ import server/saved_state { Tx }
 import server/store
 import ./device { Device, EndedFlash, Name }
 import ./flash { Flash }
-import ./image { Image }
+import ./image { Image, Version }
+import ./release { Release, Releases }
 
 pub const max_devices = 10_000
 
@@ -16,6 +17,7 @@ pub type State {
   pub history: store.Table<(Name, Int), EndedFlash> = store.Table(),  // by device and flash number
   // How often each device has changed, which tells its open pages when to refresh.
   pub revisions: store.Table<Text, Int> = store.Table(),
+  pub releases: Releases = store.Table(),
 }
 
 pub State is store.Tables
@@ -36,12 +38,22 @@ pub fn State.save_device(edit self, id: Name, device: Device, ended: EndedFlash?
   @revisions.put(whole_bus, @revision(whole_bus) + 1)
 }
 
+pub fn State.publish(edit self, model: Name, image: Image, now: Moment) -> Release {
+  if @releases.has((model, image.version)) {
+    fail error.conflict("the model has a release with that version", code: "version_taken")
+  }
+
+  release = Release { size: image.size, sha256: image.sha256, published: now }
+  @releases.insert((model, image.version), release)
+  release
+}
+
 pub fn State.revision(self, key: Str) -> Int { @revisions.get(key) else 0 }
 
 pub State is saved_state.Stored {
   fn rules(before: State, after: State, edit tx: Tx) {
     // A new table won't compile until it's listed here.
-    State { devices, history, revisions: _ } = after
+    State { devices, history, revisions: _, releases } = after
 
     stays = devices.all_changes(before.devices, (_, was, now) => {
       was is none or now?.model == was?.model
@@ -122,6 +134,14 @@ pub State is saved_state.Stored {
     timed = timed_in_progress and timed_in_history
     kept_times = tx.keeps_rule("a flash says when its latest chunk was accepted", timed)
     proved require kept_times
+
+    lasting = releases.all_changes(before.releases, (_, was, now) => {
+      release = now else return false
+      was is none and release.published == tx.now and release.withdrawn is none
+    })
+
+    kept_releases = tx.keeps_rule("a release stays as it was published", lasting)
+    proved require kept_releases
 
     announced = devices.all_changes(before.devices, (id, _, _) => {
       after.revision(id) > before.revision(id)

@@ -208,3 +208,30 @@ test "a change to a device is announced to its pages" {
     state.revisions.put(missed, revision)
   }) == "a change to a device is announced to its pages"
 }
+
+// The key of the release of "abcd" for valves.
+fn release_key() -> (Name, Version) { ("valve", image_of("abcd").version) }
+
+// The bus of `half_flashed`, once the image that's being flashed has been published.
+fn released() -> State {
+  var state = half_flashed()
+  _ = state.publish("valve", image_of("abcd"), now - 1h)
+  state
+}
+
+test "a release stays as it was published" {
+  rule = "a release stays as it was published"
+  expect is_allowed(State {}, state => { _ = state.publish("valve", image_of("a"), now) })
+  expect broken_rule(State {}, state => { _ = state.publish("valve", image_of("a"), now + 1ms) })
+    == rule
+
+  expect broken_rule(released(), state => state.releases.remove(release_key())) == rule
+  release = released().releases.get(release_key()) else panic("it wasn't published")
+  forged = each(
+    Release { ..release, size: 5 },
+    Release { ..release, sha256: image_of("abcx").sha256 },
+    Release { ..release, published: now },
+  )
+
+  expect broken_rule(released(), state => state.releases.put(release_key(), forged)) == rule
+}
