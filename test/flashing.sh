@@ -1,6 +1,7 @@
-# Helpers for the scripts that run flash.sh against the built server.
+# Helpers for the scripts that run flash.sh or publish.sh against the built server.
 
 flash_script=$(dirname "$0")/../flash.sh
+publish_script=$(dirname "$0")/../publish.sh
 printf abcdefghij > file
 
 start() {

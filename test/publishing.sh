@@ -1,0 +1,38 @@
+#!/bin/sh
+# publish.sh publishes a file's image, and fails if that's refused.
+set -e
+. "$(dirname "$0")/flashing.sh"
+start
+printf bbbbbb > b
+printf xxxxxx > x
+
+# Runs publish.sh with all but the first argument, and expects it to exit with that one.
+publish() {
+  expected=$1 status=0
+  shift
+  "$publish_script" "$@" > reply 2> errors || status=$?
+  [ "$status" -eq "$expected" ] || { echo "publish.sh $* exited with $status: $(cat errors)"; exit 1; }
+}
+
+echo "a file is published with its size and its checksum"
+publish 0 valve 1.10.0 b
+has reply '"model":"valve"' '"version":"1.10.0","size":6,' "$(sha256sum < b | cut -d ' ' -f 1)"
+curl --silent "$URL/api/models/valve/releases" > before
+has before "$(cat reply)"
+
+echo "a version that's taken is refused, whatever the file and however it's spelled"
+for image in x b; do
+  for version in 1.10.0 01.10.00; do
+    publish 1 valve "$version" "$image"
+    has errors version_taken
+  done
+done
+
+echo "a bad model, version or file publishes nothing"
+: > empty
+publish 1 '{valve,pump}' 2.0.0 b
+publish 1 valve 2.0 b
+for image in empty absent .; do publish 1 valve 2.0.0 "$image"; done
+cat b | publish 1 valve 2.0.0 /dev/stdin
+publish 2 valve 2.0.0
+curl --silent "$URL/api/models/valve/releases" | cmp - before
