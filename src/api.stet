@@ -7,7 +7,7 @@ import server/verbs { Verbs }
 import ./device { Device, DeviceRefusal, EndedFlash, Name, Outcome }
 import ./flash { Chunk, ChunkRefusal, Flash }
 import ./image { Image, Version }
-import ./release { Release, highest_first, target_of }
+import ./release { Release, ReleaseRefusal, check_flashable, highest_first, target_of }
 import ./state { database, State }
 import ./survey { survey }
 
@@ -155,6 +155,12 @@ fn start_flash(_: Anyone<NoLimit>, request: Request, id: Name, image: Image) -> 
   database.write(request, rules.no_caller(), (state, tx) => {
     var device = state.device(id)
     device.start_flash(image, tx.now) catch refusal { fail device_error(refusal) }
+
+    // The device's own refusals come first. Nothing has been saved yet.
+    check_flashable(state.releases, device.model, image) catch refusal {
+      fail release_error(refusal)
+    }
+
     state.save_device(id, device, none)
     Created(find_flash(state, id, device.last_flash)).respond()
   })
@@ -238,6 +244,13 @@ fn device_error(refusal: DeviceRefusal) -> error.Error {
     :detached => error.conflict("the device is detached", code: "detached")
     :already_flashing => error.conflict("a flash is already in progress", code: "already_flashing")
     :not_in_progress => error.conflict("that flash isn't in progress", code: "not_in_progress")
+  }
+}
+
+fn release_error(refusal: ReleaseRefusal) -> error.Error {
+  match refusal {
+    :not_released =>
+      error.conflict("that image isn't a release of this model", code: "not_released")
   }
 }
 

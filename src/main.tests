@@ -760,3 +760,62 @@ test "of several files that are published as one version at once, one is" {
     expect replies.any(reply => reply.body == releases("fan").json_at("releases.0"))
   })
 }
+
+fn start_image(id: Str, image: Image) -> Reply {
+  anonymous().post("/api/devices/{id}/flashes", json.encode(image))
+}
+
+// Starts a flash of this file, and sends its first `count` bytes.
+fn begin(id: Str, file: Str, version: Str, count: Int) {
+  flash = start_image(id, image_as(file, version)).int_at("number")
+  if count > 0 {
+    expect send_chunk(id, flash, 0, 0, file[..count]).status() == 200
+  }
+}
+
+// Sends the rest of this file to the flash in progress, which has to verify. Returns its number.
+fn finish(id: Str, file: Str) -> Int {
+  shown = device(id)
+  (flash, offset) = (shown.int_at("flash.number"), shown.int_at("flash.received"))
+  reply = send_chunk(id, flash, shown.int_at("flash.chunks"), offset, file[offset..])
+  expect reply.text_at("outcome") == "verified"
+  flash
+}
+
+fn install_file(id: Str, file: Str, version: Str) {
+  begin(id, file, version, 0)
+  _ = finish(id, file)
+}
+
+test "once a model has a release, its devices take only its releases" {
+  with_bus(() => {
+    publish_a_and_b()
+    for image in [
+      image_as(file_x, "1.10.0"),
+      image_as(file_b, "11.0.0"),
+      Image { ..image_as(file_b, "1.10.0"), size: 7 },
+    ] {
+      expect is_refused(start_image("valve-1", image), "not_released")
+    }
+
+    begin("valve-1", file_b, "1.10.0", 0)
+    expect finish("valve-1", file_b) == 1
+    begin("valve-1", file_a, "1.9.0", 0)
+    expect finish("valve-1", file_a) == 2
+
+    install_file("pump-1", file_x, "11.0.0")
+    _ = publish("pump", file_x, "2.0.0")
+    expect is_refused(start_image("pump-1", image_as(file_b, "1.10.0")), "not_released")
+  })
+}
+
+test "publishing leaves a flash alone, and a device's own refusals come first" {
+  with_bus(() => {
+    begin("valve-1", file_x, "11.0.0", 3)
+    _ = post("valve-2", "detach")
+    publish_a_and_b()
+    expect is_refused(start_image("valve-1", image_as(file_x, "11.0.0")), "already_flashing")
+    expect is_refused(start_image("valve-2", image_as(file_x, "11.0.0")), "detached")
+    expect finish("valve-1", file_x) == 1
+  })
+}

@@ -8,8 +8,24 @@ pub data Release { size: ImageSize, sha256: Checksum, published: Moment, withdra
 
 pub type Releases = store.Table<(Name, Version), Release>  // by model and version
 
+pub type ReleaseRefusal = not_released
+
 pub fn Release.image(self, version: Version) -> Image {
   Image { version, size: @size, sha256: @sha256 }
+}
+
+pub fn has_releases(releases: Releases, model: Name) -> Bool { releases.count_under(model) > 0 }
+
+// The model's release that has this image's version, size and checksum.
+pub fn release_of(releases: Releases, model: Name, image: Image) -> Release? {
+  release = try releases.get((model, image.version))
+  if release.image(image.version) == image { release } else { none }
+}
+
+// Fails unless a device of this model may start a flash of this image.
+pub fn check_flashable(releases: Releases, model: Name, image: Image) {
+  if not has_releases(releases, model) { return }
+  if release_of(releases, model, image) is none { fail ReleaseRefusal.not_released }
 }
 
 pub fn highest_first(releases: Releases, model: Name) -> List<(Version, Release)> {

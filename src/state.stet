@@ -143,6 +143,17 @@ pub State is saved_state.Stored {
     kept_releases = tx.keeps_rule("a release stays as it was published", lasting)
     proved require kept_releases
 
+    only_released = devices.all_changes(before.devices, (_, was, now) => {
+      device = now else return true
+      :flashing(flash) = device.activity else return true
+      was?.activity is some(:flashing(_))
+        or releases.count_under(device.model) == 0
+        or after.exact_release(device.model, flash.image) is not none
+    })
+
+    kept_starts = tx.keeps_rule("a model with releases starts flashes of no others", only_released)
+    proved require kept_starts
+
     announced = devices.all_changes(before.devices, (id, _, _) => {
       after.revision(id) > before.revision(id)
         and after.revision(whole_bus) > before.revision(whole_bus)
@@ -210,6 +221,12 @@ fn State.is_on_verified_flash(self, id: Name) -> Bool {
     and entry.flash.is_complete()
     and entry.flash.matches_checksum()
     and device.image == some(entry.flash.image)
+}
+
+// The rules look a release up for themselves, so that a slip in `release_of` can't change them too.
+fn State.exact_release(self, model: Name, image: Image) -> Release? {
+  release = try @releases.get((model, image.version))
+  if release.size == image.size and release.sha256 == image.sha256 { release } else { none }
 }
 
 // True if `later` is the same flash as `earlier`, and has lost nothing that it had accepted.

@@ -235,3 +235,20 @@ test "a release stays as it was published" {
 
   expect broken_rule(released(), state => state.releases.put(release_key(), forged)) == rule
 }
+
+test "a model with releases starts flashes of no others" {
+  rule = "a model with releases starts flashes of no others"
+  attempt: (Name, Image, Bool) = each(
+    ("valve", image_of("abcd"), false),
+    ("valve", image_of("abcd", 2), true),
+    ("valve", image_of("abcx"), true),
+    ("valve", Image { ..image_of("abcd"), size: 5 }, true),
+    ("pump", image_of("abcx"), false),
+  )
+
+  (model, image, is_refused) = attempt
+  var device = Device(model)
+  device.start_flash(image, now)
+  expect broken_rule(released(), state => state.save_device("v2", device, none))
+    == if is_refused { some(rule) } else { none }
+}
