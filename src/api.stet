@@ -28,6 +28,7 @@ pub fn add_routes(edit router: http.Router<()>) {
 
   router.read("GET /api/models/:model/releases", list_releases)
   router.write("POST /api/models/:model/releases", publish)
+  router.write("POST /api/models/:model/releases/:version/withdraw", withdraw)
 }
 
 data DeviceReply { id: Text, model: Text, status: Text, image: Image?, flash: FlashReply? }
@@ -239,6 +240,13 @@ fn publish(_: Anyone<NoLimit>, request: Request, model: Name, image: Image) -> R
   })
 }
 
+fn withdraw(_: Anyone<NoLimit>, request: Request, model: Name, version: Version) -> Response {
+  database.write(request, rules.no_caller(), (state, tx) => {
+    release = state.withdraw(model, version, tx.now)
+    http.json_of(200, release_reply(model, version, release))
+  })
+}
+
 fn device_error(refusal: DeviceRefusal) -> error.Error {
   match refusal {
     :detached => error.conflict("the device is detached", code: "detached")
@@ -251,6 +259,7 @@ fn release_error(refusal: ReleaseRefusal) -> error.Error {
   match refusal {
     :not_released =>
       error.conflict("that image isn't a release of this model", code: "not_released")
+    :withdrawn => error.conflict("that release has been withdrawn", code: "withdrawn")
   }
 }
 

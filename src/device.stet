@@ -26,7 +26,7 @@ pub type Device {
 pub Device is store.Row
 
 // Every outcome but `verified` is a rollback.
-pub type Outcome = verified | checksum_mismatch | detached | canceled
+pub type Outcome = verified | checksum_mismatch | detached | canceled | withdrawn
 
 // An entry in a device's history. `previous` is the image that it had when the flash started.
 pub data EndedFlash { flash: Flash, outcome: Outcome, ended: Moment, previous: Image? }
@@ -162,6 +162,20 @@ pub fn Device.cancel_flash(edit self, number: Int, now: Moment) -> EndedFlash {
   }
 
   @end_flash(@flash_in_progress(number), :canceled, now)
+}
+
+// Rolls back a flash of this image, whose release has been withdrawn. Returns it, if there was one.
+pub fn Device.withdraw(edit self, image: Image, now: Moment) -> EndedFlash? {
+  claim if old @activity is :flashing(flash) and flash.image == image {
+    self == Device { ..old self, activity: :idle }
+      and result == EndedFlash { flash, outcome: :withdrawn, ended: now, previous: old @image }
+  } else {
+    self == old self and result is none
+  }
+
+  :flashing(flash) = @activity else return none
+  if flash.image != image { return none }
+  @end_flash(flash, :withdrawn, now)
 }
 
 // Callers name their flash, so that a late request for an earlier one can't touch this one.

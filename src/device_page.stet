@@ -92,6 +92,7 @@ fn history_row(number: Int, entry: EndedFlash) -> Html {
     :checksum_mismatch => rollback(previous, "wrong checksum")
     :detached => rollback(previous, "detached")
     :canceled => rollback(previous, "canceled")
+    :withdrawn => rollback(previous, "release withdrawn")
   }
 
   """

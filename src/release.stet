@@ -8,7 +8,7 @@ pub data Release { size: ImageSize, sha256: Checksum, published: Moment, withdra
 
 pub type Releases = store.Table<(Name, Version), Release>  // by model and version
 
-pub type ReleaseRefusal = not_released
+pub type ReleaseRefusal = not_released | withdrawn
 
 pub fn Release.image(self, version: Version) -> Image {
   Image { version, size: @size, sha256: @sha256 }
@@ -25,7 +25,8 @@ pub fn release_of(releases: Releases, model: Name, image: Image) -> Release? {
 // Fails unless a device of this model may start a flash of this image.
 pub fn check_flashable(releases: Releases, model: Name, image: Image) {
   if not has_releases(releases, model) { return }
-  if release_of(releases, model, image) is none { fail ReleaseRefusal.not_released }
+  release = release_of(releases, model, image) else fail ReleaseRefusal.not_released
+  if release.withdrawn is not none { fail ReleaseRefusal.withdrawn }
 }
 
 pub fn highest_first(releases: Releases, model: Name) -> List<(Version, Release)> {

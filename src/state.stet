@@ -48,6 +48,23 @@ pub fn State.publish(edit self, model: Name, image: Image, now: Moment) -> Relea
   release
 }
 
+// Withdraws a release, and rolls back its flashes. The bus is small enough to do it in one change.
+pub fn State.withdraw(edit self, model: Name, version: Version, now: Moment) -> Release {
+  var release = error.found(@releases.get((model, version)))
+  if release.withdrawn is not none { return release }
+  release.withdrawn = now
+  @releases.put((model, version), release)
+
+  for id in @devices.keys_in(:all) {
+    var device = @device(id)
+    if device.model != model { continue }
+    ended = device.withdraw(release.image(version), now) else continue
+    @save_device(id, device, ended)
+  }
+
+  release
+}
+
 pub fn State.revision(self, key: Str) -> Int { @revisions.get(key) else 0 }
 
 pub State is saved_state.Stored {
@@ -99,7 +116,7 @@ pub State is saved_state.Stored {
         and devices.get(id) is some(later)
         and number == earlier.last_flash
         and entry.ended == tx.now
-        and describes(entry, earlier, later)
+        and after.describes(entry, earlier, later)
     })
 
     kept_truth = tx.keeps_rule("the history says how and when each flash ended", truthful)
@@ -137,10 +154,11 @@ pub State is saved_state.Stored {
 
     lasting = releases.all_changes(before.releases, (_, was, now) => {
       release = now else return false
-      was is none and release.published == tx.now and release.withdrawn is none
+      earlier = was else return release.published == tx.now and release.withdrawn is none
+      earlier.withdrawn is none and release == Release { ..earlier, withdrawn: tx.now }
     })
 
-    kept_releases = tx.keeps_rule("a release stays as it was published", lasting)
+    kept_releases = tx.keeps_rule("a release changes only by being withdrawn, for good", lasting)
     proved require kept_releases
 
     only_released = devices.all_changes(before.devices, (_, was, now) => {
@@ -153,6 +171,25 @@ pub State is saved_state.Stored {
 
     kept_starts = tx.keeps_rule("a model with releases starts flashes of no others", only_released)
     proved require kept_starts
+
+    none_started = devices.all_changes(before.devices, (_, _, now) => {
+      device = now else return true
+      not after.is_flashing_withdrawn(device)
+    })
+
+    none_left = releases.all_changes(before.releases, (_, _, now) => {
+      now?.withdrawn is none
+        or devices.all().values().all(device => not after.is_flashing_withdrawn(device))
+    })
+
+    none_finished = history.all_changes(before.history, ((id, _), _, now) => {
+      entry = now else return true
+      device = devices.get(id) else return true
+      entry.outcome is :withdrawn or not after.is_withdrawn(device.model, entry.flash.image)
+    })
+
+    stopped = none_started and none_left and none_finished
+    tx.guard_rule("a withdrawal ends its release's flashes, and no more start", stopped)
 
     announced = devices.all_changes(before.devices, (id, _, _) => {
       after.revision(id) > before.revision(id)
@@ -229,6 +266,14 @@ fn State.exact_release(self, model: Name, image: Image) -> Release? {
   if release.size == image.size and release.sha256 == image.sha256 { release } else { none }
 }
 
+fn State.is_withdrawn(self, model: Name, image: Image) -> Bool {
+  @exact_release(model, image) is some(release) and release.withdrawn is not none
+}
+
+fn State.is_flashing_withdrawn(self, device: Device) -> Bool {
+  device.activity is :flashing(flash) and @is_withdrawn(device.model, flash.image)
+}
+
 // True if `later` is the same flash as `earlier`, and has lost nothing that it had accepted.
 fn continues(later: Flash, earlier: Flash) -> Bool {
   later == earlier
@@ -250,7 +295,7 @@ fn has_true_last_chunk(flash: Flash, earlier: Device?, now: Moment) -> Bool {
 
 // True if the device `earlier` had a flash in progress, which ended as `entry` says and left it as
 // `later`.
-fn describes(entry: EndedFlash, earlier: Device, later: Device) -> Bool {
+fn State.describes(self, entry: EndedFlash, earlier: Device, later: Device) -> Bool {
   :flashing(flash) = earlier.activity else return false
   is_idle = later.activity is :idle
   is_right_outcome = match entry.outcome {
@@ -259,6 +304,7 @@ fn describes(entry: EndedFlash, earlier: Device, later: Device) -> Bool {
       is_idle and entry.flash.is_complete() and not entry.flash.matches_checksum()
     :detached => later.activity is :detached and entry.flash == flash
     :canceled => is_idle and entry.flash == flash
+    :withdrawn => is_idle and entry.flash == flash and @is_withdrawn(earlier.model, flash.image)
   }
 
   is_right_outcome and continues(entry.flash, flash) and entry.previous == earlier.image

@@ -130,6 +130,7 @@ fn ended_by(outcome: Outcome) -> (Device, EndedFlash) {
     :checksum_mismatch => return finished("cx")
     :detached => device.detach(now) else panic("no flash was in progress")
     :canceled => device.cancel_flash(1, now)
+    :withdrawn => device.withdraw(image_of("abcd"), now) else panic("no flash was in progress")
   }
 
   (device, entry)
@@ -138,7 +139,8 @@ fn ended_by(outcome: Outcome) -> (Device, EndedFlash) {
 const truth_rule = "the history says how and when each flash ended"
 
 test "an entry has to have the outcome that its flash had" {
-  (device, entry) = ended_by(each(Outcome.all))
+  // This bus has no releases, so flashes that are withdrawn have tests of their own, below.
+  (device, entry) = ended_by(each(Outcome.all.filter(it => it is not :withdrawn)))
   outcome = each(Outcome.all)
   told = EndedFlash { ..entry, outcome }
   expect is_allowed(half_flashed(), state => state.save_device("v1", device, told))
@@ -219,21 +221,42 @@ fn released() -> State {
   state
 }
 
-test "a release stays as it was published" {
-  rule = "a release stays as it was published"
+// Marks that release as withdrawn, and leaves its flash alone.
+fn mark_withdrawn(edit state: State) {
+  _ = state.releases.update(release_key(), release => release.withdrawn = now)
+}
+
+// That bus, once the release has been withdrawn and its flash rolled back.
+fn withdrawn() -> State {
+  var state = released()
+  _ = state.withdraw("valve", release_key().1, now - 1m)
+  state
+}
+
+test "a release changes only by being withdrawn, for good" {
+  rule = "a release changes only by being withdrawn, for good"
   expect is_allowed(State {}, state => { _ = state.publish("valve", image_of("a"), now) })
   expect broken_rule(State {}, state => { _ = state.publish("valve", image_of("a"), now + 1ms) })
     == rule
 
-  expect broken_rule(released(), state => state.releases.remove(release_key())) == rule
-  release = released().releases.get(release_key()) else panic("it wasn't published")
+  expect is_allowed(released(), state => { _ = state.withdraw("valve", release_key().1, now) })
+
+  before = each(released(), withdrawn())
+  expect broken_rule(before, state => state.releases.remove(release_key())) == rule
+  release = before.releases.get(release_key()) else panic("it wasn't published")
   forged = each(
     Release { ..release, size: 5 },
     Release { ..release, sha256: image_of("abcx").sha256 },
     Release { ..release, published: now },
+    Release { ..release, size: 5, withdrawn: now },
+    Release { ..release, withdrawn: now + 1ms },
   )
 
-  expect broken_rule(released(), state => state.releases.put(release_key(), forged)) == rule
+  expect broken_rule(before, state => state.releases.put(release_key(), forged)) == rule
+  for time in [none, some(now)] {
+    altered = Release { ..release, withdrawn: time }
+    expect broken_rule(withdrawn(), state => state.releases.put(release_key(), altered)) == rule
+  }
 }
 
 test "a model with releases starts flashes of no others" {
@@ -251,4 +274,29 @@ test "a model with releases starts flashes of no others" {
   device.start_flash(image, now)
   expect broken_rule(released(), state => state.save_device("v2", device, none))
     == if is_refused { some(rule) } else { none }
+}
+
+test "a withdrawal ends its release's flashes, and no more start" {
+  rule = "a withdrawal ends its release's flashes, and no more start"
+  expect broken_rule(withdrawn(), state => state.save_device("v2", sent([]), none)) == rule
+  expect broken_rule(released(), state => mark_withdrawn(edit state)) == rule
+
+  (device, entry) = ended_by(each(Outcome.all))
+  broken = broken_rule(released(), state => {
+    state.save_device("v1", device, entry)
+    mark_withdrawn(edit state)
+  })
+
+  expect broken == if entry.outcome is :withdrawn { none } else { some(rule) }
+}
+
+test "a flash ends as withdrawn only if its own release is" {
+  (device, entry) = ended_by(:withdrawn)
+  expect broken_rule(released(), state => state.save_device("v1", device, entry)) == truth_rule
+
+  other: (Name, Image) = each(("pump", image_of("abcd")), ("valve", image_of("abcx")))
+  var before = half_flashed()
+  _ = before.publish(other.0, other.1, now)
+  _ = before.withdraw(other.0, other.1.version, now)
+  expect broken_rule(before, state => state.save_device("v1", device, entry)) == truth_rule
 }
