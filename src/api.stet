@@ -9,7 +9,7 @@ import ./flash { Chunk, ChunkRefusal, Flash }
 import ./image { Image, Version }
 import ./release { Release, ReleaseRefusal, check_flashable, highest_first, target_of }
 import ./state { database, State }
-import ./survey { survey }
+import ./survey { Standing, survey }
 
 const max_chunk_size = 1 << 20
 
@@ -83,7 +83,7 @@ fn find_flash(state: State, id: Name, number: Int) -> FlashReply {
   ended_flash_reply(number, error.found(state.history.get((id, number))))
 }
 
-data StandingReply { device: DeviceReply, newest: Version?, is_old: Bool }
+data StandingReply { device: DeviceReply, newest: Version?, is_old: Bool, standing: Standing }
 StandingReply is Json { writes_null = true }
 
 data BusReply is Json { devices: List<StandingReply> }
@@ -92,9 +92,14 @@ data Filter is http.Query { only_old: Bool = false }
 
 fn list_devices(_: Anyone, request: Request, filter: Filter) -> BusReply {
   database.read(request, state => {
-    wanted = survey(state.devices.all().to_list()).filter(it => it.is_old or not filter.only_old)
-    devices = wanted.map(it => {
-      StandingReply { device: device_reply(it.id, it.device), newest: it.newest, is_old: it.is_old }
+    bus = survey(state.devices.all().to_list(), state.releases)
+    devices = bus.filter(it => it.is_old() or not filter.only_old).map(it => {
+      StandingReply {
+        device: device_reply(it.id, it.device),
+        newest: it.newest,
+        is_old: it.is_old(),
+        standing: it.standing,
+      }
     })
 
     BusReply { devices }

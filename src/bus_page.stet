@@ -4,9 +4,9 @@ import server/http { Anyone, Request, Response }
 import server/updates
 import server/verbs { Verbs }
 import ./device { Device }
-import ./layout { firmware_name, last_chunk_note, percent_done }
+import ./layout { firmware_name, last_chunk_note, percent_done, verdict }
 import ./state { database, whole_bus }
-import ./survey { Standing, survey }
+import ./survey { Finding, survey }
 
 const page_size = 200
 
@@ -24,11 +24,11 @@ data Wanted is http.Query { only_old: Bool = false, from: Text = "" }
 
 fn show(_: Anyone, request: Request, wanted: Wanted) -> Response {
   content: Html = database.read(request, state => {
-    bus = survey(state.devices.all().to_list())
-    listed = bus.filter(it => it.id >= wanted.from and (it.is_old or not wanted.only_old))
+    bus = survey(state.devices.all().to_list(), state.releases)
+    listed = bus.filter(it => it.id >= wanted.from and (it.is_old() or not wanted.only_old))
     """
       <h1>Devices on the bus</h1>
-      <p>Old or missing firmware: {bus.count(it => it.is_old).with_commas()} of {bus.size.with_noun("device", "devices")}.</p>
+      <p>Old or missing firmware: {bus.count(it => it.is_old()).with_commas()} of {bus.size.with_noun("device", "devices")}.</p>
       <p><a href="/">All devices</a> · <a href="/?only_old=true">Only old or missing firmware</a></p>
       {device_table(listed, wanted.only_old)}
       """
@@ -37,7 +37,7 @@ fn show(_: Anyone, request: Request, wanted: Wanted) -> Response {
   layout.respond("Devices on the bus", "/events", content)
 }
 
-fn device_table(listed: [Standing], only_old: Bool) -> Html {
+fn device_table(listed: [Finding], only_old: Bool) -> Html {
   if listed.is_empty() { return "<p>There are no devices to show.</p>" }
   more: Html = if listed.get(page_size) is some(next) {
     filter = if only_old { "true" } else { "false" }
@@ -49,26 +49,19 @@ fn device_table(listed: [Standing], only_old: Bool) -> Html {
   """
     <table>
     <tr><th>Device</th><th>Model</th><th>Current image</th><th>Firmware</th><th>Status</th></tr>
-    {listed.first_items(page_size).map(standing => device_row(standing))}
+    {listed.first_items(page_size).map(finding => device_row(finding))}
     </table>
     {more}
     """
 }
 
 // live.js tells rows apart by their first cells.
-fn device_row(standing: Standing) -> Html {
-  device = standing.device
+fn device_row(finding: Finding) -> Html {
+  device = finding.device
   """
-    <tr><td><a href="/devices/{standing.id}">{standing.id}</a></td><td>{device.model}</td>
-    <td>{firmware_name(device.image)}</td><td>{verdict(standing)}</td><td>{status(device)}</td></tr>
+    <tr><td><a href="/devices/{finding.id}">{finding.id}</a></td><td>{device.model}</td>
+    <td>{firmware_name(device.image)}</td><td>{verdict(finding.standing, finding.newest)}</td><td>{status(device)}</td></tr>
     """
-}
-
-fn verdict(standing: Standing) -> Html {
-  if not standing.is_old { return "<span class='good'>Up to date</span>" }
-  age = if standing.device.image is none { "Missing" } else { "Old" }
-  newest = standing.newest else return "<span class='warn'>{age}</span>"
-  "<span class='warn'>{age}: newest is {newest.text()}</span>"
 }
 
 fn status(device: Device) -> Text {

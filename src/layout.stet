@@ -4,7 +4,8 @@ import server/http { Anyone }
 import server/page
 import server/verbs { Verbs }
 import ./flash { Flash }
-import ./image { Image }
+import ./image { Image, Version }
+import ./survey { Standing }
 
 const style: Html = embed "style.html"
 const script: Literal = embed "live.js"
@@ -36,6 +37,12 @@ pub fn respond(title: Str, events: Href, content: Html) -> http.Response {
 
 pub fn firmware_name(image: Image?) -> Text {
   if image is some(installed) { "{installed.version}" } else { "no firmware" }
+}
+
+pub fn verdict(standing: Standing, newest: Version?) -> Html {
+  if standing is :up_to_date { return "<span class='good'>{standing.words}</span>" }
+  version = newest else return "<span class='warn'>{standing.words}</span>"
+  "<span class='warn'>{standing.words}: newest is {version.text()}</span>"
 }
 
 // This rounds down, so that only a flash with all of its bytes shows 100%.

@@ -782,6 +782,29 @@ fn finish(id: Str, file: Str) -> Int {
   flash
 }
 
+// Expects the list of devices to give this one this standing, and the bus's page to say `words`.
+fn expect_standing(id: Str, standing: Str, words: Str) {
+  list = anonymous().get("/api/devices")
+  ids = List.filled_by(list.int_at("devices.size"), at => list.text_at("devices.{at}.device.id"))
+  at = ids.find(id) else panic("it isn't listed")
+  is_old = standing != "up_to_date"
+  expect list.text_at("devices.{at}.standing") == standing
+  expect list.json_at("devices.{at}.is_old") == "{is_old}"
+  expect anonymous().get("/api/devices?only_old=true").body.contains("\"{id}\"") == is_old
+  if is_old {
+    newest = words.cut_text(": newest is ").1
+    expect list.json_at("devices.{at}.newest") == (newest.map(it => json.quote(it)) else "null")
+  }
+
+  expect table_row("/", id).contains(">{words}</span>")
+}
+
+// The row of this page that has a cell or a link which says `name`.
+fn table_row(path: Str, name: Str) -> Text {
+  html = page(path)
+  html.split_text("<tr>").first_where(row => row.contains(">{name}<")) else panic("there's no row")
+}
+
 fn install_file(id: Str, file: Str, version: Str) {
   begin(id, file, version, 0)
   _ = finish(id, file)
@@ -800,11 +823,14 @@ test "once a model has a release, its devices take only its releases" {
 
     begin("valve-1", file_b, "1.10.0", 0)
     expect finish("valve-1", file_b) == 1
+    expect_standing("valve-1", "up_to_date", "Up to date")
     begin("valve-1", file_a, "1.9.0", 0)
     expect finish("valve-1", file_a) == 2
+    expect_standing("valve-1", "old", "Old: newest is 1.10.0")
 
     install_file("pump-1", file_x, "11.0.0")
     _ = publish("pump", file_x, "2.0.0")
+    expect_standing("pump-1", "unreleased", "Unreleased: newest is 2.0.0")
     expect is_refused(start_image("pump-1", image_as(file_b, "1.10.0")), "not_released")
   })
 }
@@ -858,7 +884,10 @@ test "a withdrawal rolls back its model's flashes of that image, and lasts" {
     expect is_refused(start_image("valve-2", image_as(file_b, "1.10.0")), "withdrawn")
     expect is_refused(start_image("valve-2", image_as(file_x, "1.10.0")), "not_released")
     expect device("valve-1").text_at("image.version") == "1.10.0"
+    expect_standing("valve-1", "withdrawn", "Withdrawn: newest is 1.9.0")
+    expect_standing("valve-2", "up_to_date", "Up to date")
     expect finish("pump-1", file_b) == 1
+    expect_standing("pump-1", "up_to_date", "Up to date")
 
     power_loss()
     start([])
@@ -880,6 +909,8 @@ test "a model whose releases are all withdrawn has no target, and takes no other
 
     _ = withdraw("valve", "1.9.0")
     expect releases("valve").json_at("target") == "null"
+    for id in ["valve-1", "valve-2"] { expect_standing(id, "withdrawn", "Withdrawn") }
+    expect_standing("valve-3", "missing", "Missing")
     expect is_refused(start_image("valve-2", image_as(file_x, "2.0.0")), "not_released")
     for version in ["2.0.0", "1.9"] { expect withdraw("valve", version).status() == 404 }
     expect withdraw("fan", "1.9.0").status() == 404
@@ -915,7 +946,7 @@ test "a last chunk that races its withdrawal is verified before it, or rolled ba
     expect is_refused(started, "withdrawn") or outcome_of("valve-2", 1) == "withdrawn"
     if chunk.status() == 200 {
       expect outcome_of("valve-1", 1) == "verified"
-      expect device("valve-1").text_at("image.version") == "1.10.0"
+      expect_standing("valve-1", "withdrawn", "Withdrawn: newest is 1.9.0")
     } else {
       expect is_refused(chunk, "not_in_progress") and outcome_of("valve-1", 1) == "withdrawn"
       expect device("valve-1").json_at("image") == "null"
@@ -943,5 +974,39 @@ test "a publication or a withdrawal doesn't spend a full disk's reserve" {
     expect publish("valve", file_x, "2.0.0").status() == 507
     expect withdraw("valve", each("1.9.0", "1.10.0")).status() == 507
     expect stored_rows() == saved
+  })
+}
+
+test "a release makes devices old before any has taken it" {
+  with_bus(() => {
+    install_file("valve-1", file_a, "1.9.0")
+    install_file("valve-3", file_x, "1.0.0")
+    expect_standing("valve-1", "up_to_date", "Up to date")
+    expect_standing("valve-3", "old", "Old: newest is 1.9.0")
+    publish_a_and_b()
+    expect_standing("valve-1", "old", "Old: newest is 1.10.0")
+    expect_standing("valve-2", "missing", "Missing: newest is 1.10.0")
+    expect_standing("pump-1", "missing", "Missing")
+  })
+}
+
+// Leaves valve-1 on B, and the other valves on X, as B's version and as a higher one.
+fn mix_up_valves() {
+  install_file("valve-1", file_b, "1.10.0")
+  install_file("valve-2", file_x, "1.10.0")
+  begin("valve-3", file_x, "11.0.0", 3)
+  publish_a_and_b()
+  _ = finish("valve-3", file_x)
+}
+
+test "another image is unreleased, even with the target's version or a higher one" {
+  with_bus(() => {
+    mix_up_valves()
+    expect_standing("valve-1", "up_to_date", "Up to date")
+    for id in ["valve-2", "valve-3"] {
+      expect_standing(id, "unreleased", "Unreleased: newest is 1.10.0")
+    }
+
+    expect page("/").contains("3 of 4 devices")
   })
 }

@@ -1,3 +1,4 @@
+import server/store
 import ./flash { Chunk }
 import ./helpers { image_of }
 
@@ -11,7 +12,7 @@ fn device_on(model: Name, major: u32) -> Device {
 }
 
 fn old_ids(bus: [(Name, Device)]) -> List<Text> {
-  survey(bus).filter(standing => standing.is_old).map(standing => copy standing.id)
+  survey(bus, store.Table()).filter(finding => finding.is_old()).map(finding => copy finding.id)
 }
 
 test "a device is compared only with its own model, and a tie isn't old" {
