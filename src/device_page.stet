@@ -1,5 +1,4 @@
 // A device's page, with its image, any flash in progress and its history.
-import error
 import markup
 import server/http { Anyone, Request, Response }
 import server/updates
@@ -7,8 +6,10 @@ import server/verbs { Verbs }
 import ./device { Activity, Device, EndedFlash, Name, Outcome }
 import ./flash { Flash }
 import ./image { Image }
-import ./layout { firmware_name, last_chunk_note, percent_done, when }
+import ./layout { firmware_name, last_chunk_note, percent_done, verdict, when }
+import ./release { Releases, has_releases, target_of }
 import ./state { database }
+import ./survey { release_standing }
 
 const history_page_size = 50
 
@@ -19,7 +20,8 @@ pub fn add_routes(edit router: http.Router<()>) {
 
 fn watch(_: Anyone, edit out: http.Stream, request: Request, id: Name) {
   updates.notify_on_change(request, "", edit out, () => {
-    some(error.found(database.state().revisions.get(id)))
+    state = database.state()
+    some((state.revision(id), state.model_revision(state.device(id).model)))
   })
 }
 
@@ -38,6 +40,7 @@ fn show(_: Anyone, request: Request, id: Name, wanted: Wanted) -> Response {
       <p><a href="/">All devices</a></p>
       <h1>{id}</h1>
       <p>Model {device.model}, {connection}</p>
+      {firmware_verdict(device, state.releases)}
       {section("Current image", current_image(device.image))}
       {section("Flash in progress", progress(device))}
       {section("History", history_table(id, history.items, history.next))}
@@ -49,6 +52,12 @@ fn show(_: Anyone, request: Request, id: Name, wanted: Wanted) -> Response {
 
 // live.js matches paragraphs within a section, so one section can grow without disturbing the next.
 fn section(heading: Str, content: Html) -> Html { "<section><h2>{heading}</h2>{content}</section>" }
+
+fn firmware_verdict(device: Device, releases: Releases) -> Html {
+  if not has_releases(releases, device.model) { return "" }
+  target = target_of(releases, device.model)
+  "<p>{verdict(release_standing(device, releases, target), target)}</p>"
+}
 
 fn current_image(image: Image?) -> Html {
   installed = image else return "<p>No image has been verified on this device.</p>"

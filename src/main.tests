@@ -782,7 +782,7 @@ fn finish(id: Str, file: Str) -> Int {
   flash
 }
 
-// Expects the list of devices to give this one this standing, and the bus's page to say `words`.
+// Expects the list of devices to give this one this standing, and its pages to say `words`.
 fn expect_standing(id: Str, standing: Str, words: Str) {
   list = anonymous().get("/api/devices")
   ids = List.filled_by(list.int_at("devices.size"), at => list.text_at("devices.{at}.device.id"))
@@ -797,6 +797,8 @@ fn expect_standing(id: Str, standing: Str, words: Str) {
   }
 
   expect table_row("/", id).contains(">{words}</span>")
+  is_released = releases(device(id).text_at("model")).int_at("releases.size") > 0
+  expect page("/devices/{id}").contains(">{words}</span>") == is_released
 }
 
 // The row of this page that has a cell or a link which says `name`.
@@ -1008,5 +1010,18 @@ test "another image is unreleased, even with the target's version or a higher on
     }
 
     expect page("/").contains("3 of 4 devices")
+  })
+}
+
+test "the bus's page and an idle device's are told of its model's releases" {
+  with_bus(() => {
+    (bus, valve) = (anonymous().stream("/events"), anonymous().stream("/devices/valve-1/events"))
+    pump = anonymous().stream("/devices/pump-1/events")
+    expect is_told(bus) and is_told(valve) and is_told(pump)
+
+    _ = publish("valve", file_a, "1.9.0")
+    expect is_told(bus) and is_told(valve) and not is_told(pump)
+    _ = withdraw("valve", "1.9.0")
+    expect is_told(bus) and is_told(valve) and not is_told(pump)
   })
 }

@@ -9,7 +9,7 @@ import ./release { Release, Releases }
 
 pub const max_devices = 10_000
 
-// The key of the revision that counts every device's changes. No device can have this id.
+// The key of the revision that counts changes to any device or release. No device can have this id.
 pub const whole_bus = "*"
 
 pub type State {
@@ -18,6 +18,8 @@ pub type State {
   // How often each device has changed, which tells its open pages when to refresh.
   pub revisions: store.Table<Text, Int> = store.Table(),
   pub releases: Releases = store.Table(),
+  // How often each model's releases have changed, which its devices' pages watch too.
+  pub model_revisions: store.Table<Name, Int> = store.Table(),
 }
 
 pub State is store.Tables
@@ -44,7 +46,7 @@ pub fn State.publish(edit self, model: Name, image: Image, now: Moment) -> Relea
   }
 
   release = Release { size: image.size, sha256: image.sha256, published: now }
-  @releases.insert((model, image.version), release)
+  @save_release(model, image.version, release)
   release
 }
 
@@ -53,7 +55,7 @@ pub fn State.withdraw(edit self, model: Name, version: Version, now: Moment) -> 
   var release = error.found(@releases.get((model, version)))
   if release.withdrawn is not none { return release }
   release.withdrawn = now
-  @releases.put((model, version), release)
+  @save_release(model, version, release)
 
   for id in @devices.keys_in(:all) {
     var device = @device(id)
@@ -65,12 +67,20 @@ pub fn State.withdraw(edit self, model: Name, version: Version, now: Moment) -> 
   release
 }
 
+fn State.save_release(edit self, model: Name, version: Version, release: Release) {
+  @releases.put((model, version), release)
+  @model_revisions.put(model, @model_revision(model) + 1)
+  @revisions.put(whole_bus, @revision(whole_bus) + 1)
+}
+
 pub fn State.revision(self, key: Str) -> Int { @revisions.get(key) else 0 }
+
+pub fn State.model_revision(self, model: Name) -> Int { @model_revisions.get(model) else 0 }
 
 pub State is saved_state.Stored {
   fn rules(before: State, after: State, edit tx: Tx) {
     // A new table won't compile until it's listed here.
-    State { devices, history, revisions: _, releases } = after
+    State { devices, history, revisions: _, releases, model_revisions: _ } = after
 
     stays = devices.all_changes(before.devices, (_, was, now) => {
       was is none or now?.model == was?.model
@@ -198,6 +208,14 @@ pub State is saved_state.Stored {
 
     kept_live = tx.keeps_rule("a change to a device is announced to its pages", announced)
     proved require kept_live
+
+    told = releases.all_changes(before.releases, ((model, _), _, _) => {
+      after.model_revision(model) > before.model_revision(model)
+        and after.revision(whole_bus) > before.revision(whole_bus)
+    })
+
+    kept_told = tx.keeps_rule("a change to a release is announced to its pages", told)
+    proved require kept_told
 
     has_room = devices.size() <= max_devices or devices.size() <= before.devices.size()
     tx.guard_rule("the bus has at most 10,000 devices", has_room, message: "The bus is full.")

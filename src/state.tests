@@ -223,7 +223,8 @@ fn released() -> State {
 
 // Marks that release as withdrawn, and leaves its flash alone.
 fn mark_withdrawn(edit state: State) {
-  _ = state.releases.update(release_key(), release => release.withdrawn = now)
+  release = state.releases.get(release_key()) else panic("it wasn't published")
+  state.save_release("valve", release_key().1, Release { ..release, withdrawn: now })
 }
 
 // That bus, once the release has been withdrawn and its flash rolled back.
@@ -299,4 +300,11 @@ test "a flash ends as withdrawn only if its own release is" {
   _ = before.publish(other.0, other.1, now)
   _ = before.withdraw(other.0, other.1.version, now)
   expect broken_rule(before, state => state.save_device("v1", device, entry)) == truth_rule
+}
+
+test "a change to a release is announced to its pages" {
+  expect broken_rule(State {}, state => {
+    _ = state.publish("valve", image_of("a"), now)
+    if each(true, false) { state.revisions.clear() } else { state.model_revisions.clear() }
+  }) == "a change to a release is announced to its pages"
 }
