@@ -4,7 +4,7 @@ import server/http { Anyone, Request, Response }
 import server/updates
 import server/verbs { Verbs }
 import ./device { Device }
-import ./layout { firmware_name, last_chunk_note, percent_done, verdict }
+import ./layout { firmware_name, last_chunk_note, model_link, percent_done, verdict }
 import ./state { database, whole_bus }
 import ./survey { Finding, survey }
 
@@ -59,7 +59,7 @@ fn device_table(listed: [Finding], only_old: Bool) -> Html {
 fn device_row(finding: Finding) -> Html {
   device = finding.device
   """
-    <tr><td><a href="/devices/{finding.id}">{finding.id}</a></td><td>{device.model}</td>
+    <tr><td><a href="/devices/{finding.id}">{finding.id}</a></td><td>{model_link(device.model)}</td>
     <td>{firmware_name(device.image)}</td><td>{verdict(finding.standing, finding.newest)}</td><td>{status(device)}</td></tr>
     """
 }

@@ -6,7 +6,7 @@ import server/verbs { Verbs }
 import ./device { Activity, Device, EndedFlash, Name, Outcome }
 import ./flash { Flash }
 import ./image { Image }
-import ./layout { firmware_name, last_chunk_note, percent_done, verdict, when }
+import ./layout { bytes, firmware_name, last_chunk_note, model_link, percent_done, verdict, when }
 import ./release { Releases, has_releases, target_of }
 import ./state { database }
 import ./survey { release_standing }
@@ -39,7 +39,7 @@ fn show(_: Anyone, request: Request, id: Name, wanted: Wanted) -> Response {
     """
       <p><a href="/">All devices</a></p>
       <h1>{id}</h1>
-      <p>Model {device.model}, {connection}</p>
+      <p>Model {model_link(device.model)}, {connection}</p>
       {firmware_verdict(device, state.releases)}
       {section("Current image", current_image(device.image))}
       {section("Flash in progress", progress(device))}
@@ -116,8 +116,4 @@ fn rollback(restored: Str, reason: Str) -> Html {
 
 fn amount_received(flash: Flash) -> Text {
   "{flash.received.with_commas()} of {bytes(flash.image.size)}"
-}
-
-fn bytes(count: Int) -> Text {
-  "{count.with_commas()} {if count == 1 { "byte" } else { "bytes" }}"
 }

@@ -39,6 +39,8 @@ pub fn firmware_name(image: Image?) -> Text {
   if image is some(installed) { "{installed.version}" } else { "no firmware" }
 }
 
+pub fn model_link(model: Str) -> Html { "<a href='/models/{model}'>{model}</a>" }
+
 pub fn verdict(standing: Standing, newest: Version?) -> Html {
   if standing is :up_to_date { return "<span class='good'>{standing.words}</span>" }
   version = newest else return "<span class='warn'>{standing.words}</span>"
@@ -57,4 +59,8 @@ pub fn last_chunk_note(flash: Flash) -> Text {
 pub fn when(moment: Moment) -> Text {
   timestamp = "{moment}".replace("T", " ")
   "{timestamp.cut('.').0} UTC"
+}
+
+pub fn bytes(count: Int) -> Text {
+  "{count.with_commas()} {if count == 1 { "byte" } else { "bytes" }}"
 }

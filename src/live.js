@@ -61,8 +61,8 @@ function updateChildren(shown, fresh) {
   }
 }
 
-// A row is known by its first cell, which names its device or its flash. Any other node is known by
-// its place among those of its kind, so a part whose length varies needs a <section> of its own.
+// A row is known by its first cell, which names its device, flash or release. Any other node is
+// known by its place among its kind, so a part whose length varies needs a <section> of its own.
 function childrenByKey(parent) {
   const children = new Map();
   const counts = new Map();

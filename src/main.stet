@@ -12,12 +12,14 @@ import ./api
 import ./bus_page
 import ./device_page
 import ./layout
+import ./model_page
 import ./state { database }
 
 fn add_routes(edit router: http.Router<()>) {
   api.add_routes(edit router)
   bus_page.add_routes(edit router)
   device_page.add_routes(edit router)
+  model_page.add_routes(edit router)
   layout.add_routes(edit router)
   router.health("/healthz", () => true)
 }

@@ -461,7 +461,7 @@ test "a device's page shows its image, its progress, and its updates and rollbac
 
     _ = post("v1", "detach")
     after = page("/devices/v1")
-    expect after.contains("Model valve, detached") and not after.contains("<progress")
+    expect after.contains(">valve</a>, detached") and not after.contains("<progress")
     expect after.contains("<strong>1.0.0</strong>, 8 bytes, verified")
     expect after.contains("Rolled back to 1.0.0: detached")
     expect anonymous().get("/devices/v2").status() == 404
@@ -1023,5 +1023,47 @@ test "the bus's page and an idle device's are told of its model's releases" {
     expect is_told(bus) and is_told(valve) and not is_told(pump)
     _ = withdraw("valve", "1.9.0")
     expect is_told(bus) and is_told(valve) and not is_told(pump)
+  })
+}
+
+// The text of each cell in a release's row of its model's page.
+fn release_cells(model: Str, version: Str) -> List<Text> {
+  row = table_row("/models/{model}", version)
+  cells = row.split_text("<td>").list()[1..]
+  cells.map(cell => cell.cut_text("</td>").0.split('<').map(it => it.cut('>').1 else it).join(""))
+}
+
+test "a model's page lists its releases, and counts its devices by their whole image" {
+  with_bus(() => {
+    install_file("pump-1", file_b, "1.10.0")
+    begin("pump-1", file_a, "1.9.0", 0)
+    _ = register("valve-4")
+    begin("valve-4", file_x, "1.9.0", 0)
+    mix_up_valves()
+    published = "2027-03-01 09:00:00 UTC"
+    (a, b) = ("{image_of(file_a).sha256}", "{image_of(file_b).sha256}")
+    expect release_cells("valve", "1.10.0")
+      == ["1.10.0", "6 bytes", b, published, "Target", "1", "0"]
+    expect release_cells("valve", "1.9.0") == ["1.9.0", "4 bytes", a, published, "", "0", "0"]
+    expect page("/models/valve").cut_text(">1.9.0<").0.contains(">1.10.0<")
+
+    for id in ["valve-1", "valve-2"] { begin(id, file_a, "1.9.0", 1) }
+    move_clock(1h)
+    _ = withdraw("valve", "1.10.0")
+    expect release_cells("valve", "1.10.0")[3..]
+      == [published, "Withdrawn at 2027-03-01 10:00:00 UTC", "1", "0"]
+    expect release_cells("valve", "1.9.0")[4..] == ["Target", "0", "2"]
+  })
+}
+
+test "both other pages link to a model's page, which says if there are no releases" {
+  with_bus(() => {
+    publish_a_and_b()
+    for path in ["/", "/devices/pump-1"] { expect link(page(path), "pump") == "/models/pump" }
+    for model in ["pump", "fan"] {
+      expect page("/models/{model}").contains("There are no releases")
+    }
+
+    expect anonymous().get("/models/Valve").status() == 404
   })
 }

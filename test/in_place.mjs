@@ -110,7 +110,7 @@ await test("a link keeps the focus and its device as rows go and come", async ()
     assert(tab.document.activeElement === focused, "the link lost the focus");
     assert.equal(focused.href, `${server}/devices/valve-2`);
   }
-  const listed = links(tab).slice(2).map((it) => it.textContent);
+  const listed = links(tab).filter((it) => it.href.includes("/devices/")).map((it) => it.textContent);
   assert.deepEqual(listed, ["valve-0", "valve-1a", "valve-2", "valve-3"]);
   assert(tab.shows("4 of 5 devices"));
 });
@@ -166,6 +166,13 @@ function words(tab) {
   return found;
 }
 
+// Many rows have a link to one model, so such a link is known by its row too.
+function labelOf(node) {
+  const row = node.parentNode.parentNode;
+  const isInLaterCell = row.nodeName === "TR" && row.firstChild !== node.parentNode;
+  return isInLaterCell ? `${row.firstChild.textContent}'s ${node.textContent}` : node.textContent;
+}
+
 // Selects every word and focuses a link. Returns a function that checks them after a refresh.
 function mark(tab, draw) {
   const { document } = tab;
@@ -174,7 +181,7 @@ function mark(tab, draw) {
     const range = document.select(node, word.index, word.index + word[0].length);
     return { place, range, text: word[0] };
   });
-  const before = links(tab).map((node) => ({ node, label: node.textContent, href: node.href }));
+  const before = links(tab).map((node) => ({ node, label: labelOf(node), href: node.href }));
   const focused = draw(...before);
   focused.node.focus();
 
@@ -183,7 +190,7 @@ function mark(tab, draw) {
     for (const { place, range, text } of selections) {
       assert(!shown.has(place) || `${range}` === text, `this is no longer selected: ${place}`);
     }
-    const after = new Map(links(tab).map((node) => [node.textContent, node]));
+    const after = new Map(links(tab).map((node) => [labelOf(node), node]));
     for (const { node, label, href } of before) {
       assert(!after.has(label) || after.get(label) === node, `${label} is another link now`);
       if (href.endsWith(`/devices/${label}`) && document.contains(node)) {
