@@ -6,15 +6,17 @@ import { once } from "node:events";
 import { mkdtempSync } from "node:fs";
 import { open } from "./browser.mjs";
 import { parse } from "./dom.mjs";
-import { call, server, until } from "./helpers.mjs";
+import { api, call, server, until } from "./helpers.mjs";
 
 const file = "abcdefghij";
 const sha256 = createHash("sha256").update(file).digest("hex");
 
 const register = (id) => call("POST", "", JSON.stringify({ id, model: "valve" }));
 
-const startFlash = (id, version) =>
-  call("POST", `/${id}/flashes`, JSON.stringify({ version, size: file.length, sha256 }));
+const imageOf = (version) => JSON.stringify({ version, size: file.length, sha256 });
+const startFlash = (id, version) => call("POST", `/${id}/flashes`, imageOf(version));
+const publish = (version) => api("POST", "/models/valve/releases", imageOf(version));
+const withdraw = (version) => api("POST", `/models/valve/releases/${version}/withdraw`);
 
 // Sends the next `count` bytes, and returns the flash as it is then.
 function send(id, { number, chunks, received }, count, bytes = file) {
@@ -115,6 +117,33 @@ await test("a link keeps the focus and its device as rows go and come", async ()
   assert(tab.shows("4 of 5 devices"));
 });
 
+await test("all three pages follow a rollout and its withdrawal", async () => {
+  await publish("1.9.0");
+  await install("valve-1", "1.9.0");
+  const [bus, device, model] = [await visit("/"), await visit("/devices/valve-1"), await visit("/models/valve")];
+  const selection = model.document.select(model.document.querySelector("code").firstChild, 0, 64);
+  const bothShow = (text) => until(() => bus.shows(text) && device.shows(text));
+
+  // The version of the highest release, and how many devices are on it and are flashing it.
+  const topRow = () => {
+    const cells = model.document.querySelectorAll("tr")[1].querySelectorAll("td");
+    return [0, 5, 6].map((at) => cells[at].textContent).join(" ");
+  };
+
+  await publish("1.10.0");
+  await bothShow("Old: newest is 1.10.0");
+  await until(() => topRow() === "1.10.0 0 0");
+  const flash = await startFlash("valve-2", "1.10.0");
+  await until(() => topRow() === "1.10.0 0 1");
+  await send("valve-2", flash, file.length);
+  await until(() => topRow() === "1.10.0 1 0");
+
+  await withdraw("1.10.0");
+  await bothShow("Up to date");
+  await until(() => bus.shows("Withdrawn: newest is 1.9.0") && model.shows("Withdrawn at"));
+  assert.equal(`${selection}`, sha256, "the checksum is no longer selected");
+});
+
 // Returns a function that draws one of its arguments, in the same order on every run.
 function drawer(seed) {
   return (...choices) => {
@@ -123,17 +152,20 @@ function drawer(seed) {
   };
 }
 
-// Makes any change that the API allows. A new device's row may come before, among or after others.
+// Makes any change to a device. A new device's row may come before, among or after others.
 async function takeStep(draw, ids) {
   const added = `${draw("a", "valve-1", "valve-2", "z")}${ids.length}`;
   const id = draw("valve-2", draw(...ids));
   const { status, flash } = await call("GET", `/${id}`);
   const post = (action) => () => call("POST", `/${id}/${action}`);
-  const version = draw("1.0.0", "1.9.0", "1.10.0");
+  const { releases } = await api("GET", "/models/valve/releases");
+  const offered = releases.filter((it) => it.withdrawn === null).map((it) => it.image.version);
+  const version = releases.length > 0 ? draw(...offered) : draw("1.0.0", "1.9.0", "1.10.0");
+  const starts = version ? [() => startFlash(id, version), () => install(id, version)] : [];
   const sendSome = () => send(id, flash, draw(1, 3, 10));
   const steps = {
     detached: [post("attach")],
-    idle: [() => startFlash(id, version), () => install(id, version), post("detach")],
+    idle: [...starts, post("detach")],
     flashing: [
       ...Array(4).fill(sendSome),
       () => send(id, flash, 10, "x".repeat(10)),
@@ -142,6 +174,14 @@ async function takeStep(draw, ids) {
     ],
   };
   await draw(...steps[status], () => (ids.push(added), register(added)))();
+}
+
+// Does the same, or else publishes or withdraws a release, whose row may come anywhere.
+async function takeRolloutStep(draw, ids) {
+  if (draw(true, true, true, false)) return takeStep(draw, ids);
+  const { releases } = await api("GET", "/models/valve/releases");
+  const version = `${draw(0, 1, 1, 2)}.${draw(0, 9, 10, 11)}.0`;
+  await (releases.some((it) => it.image.version === version) ? withdraw : publish)(version);
 }
 
 // Finds each word by where a reader would say that it is: under which heading, in which device's or
@@ -203,7 +243,7 @@ function mark(tab, draw) {
   };
 }
 
-async function followDrawnSteps(draw, paths, rounds) {
+async function followDrawnSteps(draw, paths, rounds, step = takeStep) {
   const ids = ["valve-1", "valve-2", "valve-3"];
   for (const path of paths) await visit(path);
   for (let round = 0; round < rounds; round++) {
@@ -211,7 +251,7 @@ async function followDrawnSteps(draw, paths, rounds) {
 
     // A hidden tab gets all of the round's changes in one refresh.
     for (const tab of tabs) tab.setHidden(true);
-    for (let left = draw(1, 1, 2, 6); left > 0; left--) await takeStep(draw, ids);
+    for (let left = draw(1, 1, 2, 6); left > 0; left--) await step(draw, ids);
     const counts = tabs.map((tab) => tab.refreshCount);
     for (const tab of tabs) tab.setHidden(false);
 
@@ -227,6 +267,12 @@ const pages = ["/", "/?only_old=true", "/devices/valve-2"];
 
 await test("whatever happens on the bus, a refresh changes just what changed", async () => {
   await followDrawnSteps(drawer(1), pages, 120);
+});
+
+await test("so does one in which releases are published and withdrawn", async () => {
+  await install("valve-2", "1.9.0");
+  await followDrawnSteps(drawer(5), [...pages, "/models/valve"], 60, takeRolloutStep);
+  assert(tabs[3].shows("Withdrawn at") && tabs[2].shows("release withdrawn"));
 });
 
 await test("so does one in which a table comes or goes", async () => {
