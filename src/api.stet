@@ -28,7 +28,11 @@ pub fn add_routes(edit router: http.Router<()>) {
 
   router.read("GET /api/models/:model/releases", list_releases)
   router.write("POST /api/models/:model/releases", publish)
-  router.write("POST /api/models/:model/releases/:version/withdraw", withdraw)
+
+  // Rolling back a full bus can take longer than the usual 250 ms, and it can't be done in parts.
+  router.with(http.Options { cpu: 10s }, group => {
+    group.write("POST /api/models/:model/releases/:version/withdraw", withdraw)
+  })
 }
 
 data DeviceReply { id: Text, model: Text, status: Text, image: Image?, flash: FlashReply? }

@@ -12,11 +12,12 @@ start() {
 repeat() { seq "$1" | awk -v line="$2" '{ text = line; gsub("@", $1, text); print text }'; }
 
 # Posts each line of "PATH KEY JSON", where - is no key, and prints the statuses that came back.
-# It sends 16 at a time, since a small server sheds load past 32.
+# A chunk is put instead, and JSON is its bytes. It sends 16 at a time, since a small server sheds
+# load past 32.
 post_all() {
   awk -v url="$URL" '{
     if (NR > 1) print "next"
-    printf "url = %s/api/%s\nrequest = POST\n", url, $1
+    printf "url = %s/api/%s\nrequest = %s\n", url, $1, ($1 ~ "/chunks/" ? "PUT" : "POST")
     if ($2 != "-") printf "header = idempotency-key:%s\n", $2
     if ($3 != "") printf "json = %s\n", $3
     print "output = /dev/null\nwrite-out = \"%{http_code}\\n\""
