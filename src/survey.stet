@@ -76,10 +76,13 @@ fn peer_standing(device: Device, newest: Version?) -> Standing {
 
 // The target of each of these devices' models that has releases.
 fn targets(bus: [(Name, Device)], releases: Releases) -> Map<Text, Version?> {
-  var found = Map<Text, Version?>()
+  var found = Map<Text, Version?>(), seen = Set<Text>()
   for (_, device) in bus {
-    if found.has(device.model) or not has_releases(releases, device.model) { continue }
-    found[device.model] = target_of(releases, device.model)
+    if seen.has(device.model) { continue }
+    seen.add(device.model)
+    if has_releases(releases, device.model) {
+      found[device.model] = target_of(releases, device.model)
+    }
   }
 
   found
