@@ -14,7 +14,30 @@ pub fn Release.image(self, version: Version) -> Image {
   Image { version, size: @size, sha256: @sha256 }
 }
 
-pub fn has_releases(releases: Releases, model: Name) -> Bool { releases.count_under(model) > 0 }
+pub fn has_releases(releases: Releases, model: Name) -> Bool {
+  claim result == any version: Version { releases.row((model, version)) is not none }
+
+  releases.count_under(model) > 0
+}
+
+// True if the model has a release with this image's version, size and checksum.
+pub spec fn is_released(releases: Releases, model: Name, image: Image) -> Bool {
+  releases.row((model, image.version)) is some(release)
+    and release.size == image.size
+    and release.sha256 == image.sha256
+}
+
+// True if the model has a release with this version, which isn't withdrawn.
+pub spec fn is_offered(releases: Releases, model: Name, version: Version) -> Bool {
+  releases.row((model, version)) is some(release) and release.withdrawn is none
+}
+
+// True if `target` is the highest version that the model offers, or none if it offers none.
+pub spec fn is_target(target: Version?, releases: Releases, model: Name) -> Bool {
+  (if target is some(version) { is_offered(releases, model, version) }) and every other: Version {
+    if is_offered(releases, model, other) { target is some(version) and version >= other }
+  }
+}
 
 // The model's release that has this image's version, size and checksum.
 pub fn release_of(releases: Releases, model: Name, image: Image) -> Release? {
@@ -24,6 +47,10 @@ pub fn release_of(releases: Releases, model: Name, image: Image) -> Release? {
 
 // Fails unless a device of this model may start a flash of this image.
 pub fn check_flashable(releases: Releases, model: Name, image: Image) {
+  claim succeeds
+    == (not has_releases(releases, model)
+      or (is_released(releases, model, image) and is_offered(releases, model, image.version)))
+
   if not has_releases(releases, model) { return }
   release = release_of(releases, model, image) else fail ReleaseRefusal.not_released
   if release.withdrawn is not none { fail ReleaseRefusal.withdrawn }
@@ -35,6 +62,8 @@ pub fn highest_first(releases: Releases, model: Name) -> List<(Version, Release)
 
 // The version of the model's highest release that isn't withdrawn.
 pub fn target_of(releases: Releases, model: Name) -> Version? {
+  claim is_target(result, releases, model)
+
   for row in releases.all().under(model).reversed() {
     if row.value().withdrawn is none { return row.key().1 }
   }

@@ -56,15 +56,65 @@ pub fn State.withdraw(edit self, model: Name, version: Version, now: Moment) -> 
   if release.withdrawn is not none { return release }
   release.withdrawn = now
   @save_release(model, version, release)
+  @roll_back_flashes(model, release.image(version), now)
+  release
+}
 
-  for id in @devices.keys_in(:all) {
-    var device = @device(id)
-    if device.model != model { continue }
-    ended = device.withdraw(release.image(version), now) else continue
-    @save_device(id, device, ended)
+fn State.roll_back_flashes(edit self, model: Name, image: Image, now: Moment) {
+  claim identical(@releases, old @releases) and identical(@model_revisions, old @model_revisions)
+  claim every key: Text { @revision(key) >= (old self).revision(key) }
+  claim every id: Name {
+    if (old self).is_flashing(id, model, image) {
+      @has_rolled_back(id, old self, now)
+    } else {
+      @has_left_alone(id, old self)
+    }
   }
 
-  release
+  ids = @devices.keys_in(:all)
+  for done, id in ids {
+    invariant every key: Text { @revision(key) >= (old self).revision(key) }
+    invariant every other: Name {
+      if ids[..done].has(other) and (old self).is_flashing(other, model, image) {
+        @has_rolled_back(other, old self, now)
+      } else {
+        @has_left_alone(other, old self)
+      }
+    }
+
+    var device = @device(id)
+    if device.model != model { continue }
+    ended = device.withdraw(image, now) else continue
+    @save_device(id, device, ended)
+  }
+}
+
+spec fn State.is_flashing(self, id: Name, model: Name, image: Image) -> Bool {
+  device = @devices.row(id) else return false
+  device.model == model and device.activity is :flashing(flash) and flash.image == image
+}
+
+// True if the flash that this device had in `before` was withdrawn at `now`, and its pages told.
+spec fn State.has_rolled_back(self, id: Name, before: State, now: Moment) -> Bool {
+  was = before.devices.row(id) else return false
+  :flashing(flash) = was.activity else return false
+  device = @devices.row(id) else return false
+  entry = EndedFlash { flash, outcome: :withdrawn, ended: now, previous: was.image }
+  (device.model, device.image, device.last_flash) == (was.model, was.image, was.last_flash)
+    and device.activity is :idle
+    and before.history.row((id, was.last_flash)) is none
+    and @revision(id) > before.revision(id)
+    and @revision(whole_bus) > before.revision(whole_bus)
+    and every number: Int {
+      @history.row((id, number))
+        == if number == was.last_flash { some(entry) } else { before.history.row((id, number)) }
+    }
+}
+
+spec fn State.has_left_alone(self, id: Name, before: State) -> Bool {
+  @devices.row(id) == before.devices.row(id) and every number: Int {
+    @history.row((id, number)) == before.history.row((id, number))
+  }
 }
 
 fn State.save_release(edit self, model: Name, version: Version, release: Release) {
@@ -188,8 +238,7 @@ pub State is saved_state.Stored {
     })
 
     none_left = releases.all_changes(before.releases, (_, _, now) => {
-      now?.withdrawn is none
-        or devices.all().values().all(device => not after.is_flashing_withdrawn(device))
+      now?.withdrawn is none or not after.finds_withdrawn_flash()
     })
 
     none_finished = history.all_changes(before.history, ((id, _), _, now) => {
@@ -226,12 +275,27 @@ pub State is saved_state.Stored {
       proved require if before.has_whole_history() and before.has_last_verified_images() {
         after.has_last_verified_images()
       }
+
+      proved require if before.has_no_withdrawn_flash() {
+        after.has_no_withdrawn_flash() and stopped
+      }
     }
   }
 }
 
 pub proof fn new_state_is_valid() {
   claim State {}.has_whole_history() and State {}.has_last_verified_images()
+}
+
+// So it's true of a new store, and of one from before there were releases.
+pub proof fn nothing_is_withdrawn_without_releases(state: State) {
+  claim if state.releases.size() == 0 { state.has_no_withdrawn_flash() }
+}
+
+spec fn State.has_no_withdrawn_flash(self) -> Bool {
+  every id: Name {
+    if @devices.row(id) is some(device) { not @is_flashing_withdrawn(device) }
+  }
 }
 
 // True if the history has each flash that has started and isn't in progress, and no others.
@@ -286,6 +350,13 @@ fn State.exact_release(self, model: Name, image: Image) -> Release? {
 
 fn State.is_withdrawn(self, model: Name, image: Image) -> Bool {
   @exact_release(model, image) is some(release) and release.withdrawn is not none
+}
+
+// This reads the whole bus, so the rules ask it only of a withdrawal.
+fn State.finds_withdrawn_flash(self) -> Bool {
+  claim result == not @has_no_withdrawn_flash()
+
+  @devices.all().to_list().any(((_, device)) => @is_flashing_withdrawn(device))
 }
 
 fn State.is_flashing_withdrawn(self, device: Device) -> Bool {
