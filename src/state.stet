@@ -60,6 +60,7 @@ pub fn State.withdraw(edit self, model: Name, version: Version, now: Moment) -> 
   release
 }
 
+// The claims say all that the loop does to each row, since the rules' proofs can't follow it.
 fn State.roll_back_flashes(edit self, model: Name, image: Image, now: Moment) {
   claim identical(@releases, old @releases) and identical(@model_revisions, old @model_revisions)
   claim every key: Text { @revision(key) >= (old self).revision(key) }
