@@ -2,8 +2,8 @@
 
 An HTTP service that tracks chunked firmware transfers to the devices on a simulated field bus.
 Each device has a live page with its image, its flash in progress and its history, and a supervisor
-has one that shows which devices are on old firmware. A device that's unplugged during a flash goes
-back to its last verified image.
+has one that shows which devices are on old firmware, and one for each model's releases. A device
+that's unplugged during a flash goes back to its last verified image.
 
 ## Running it
 
@@ -11,7 +11,8 @@ back to its last verified image.
     tmp/main
 
 It listens on 127.0.0.1:8080 and saves its data in data/. Set `HOST`, `PORT` or `DATA` to change
-those. **There are no accounts, so anyone who can reach it can flash or detach any device.**
+those. **There are no accounts, so anyone who can reach it can flash or detach any device, and
+publish or withdraw any release.**
 
 Register a device, open http://127.0.0.1:8080/devices/valve-1, and watch a file being flashed to it.
 The whole bus is at http://127.0.0.1:8080/.
@@ -30,14 +31,35 @@ in the middle of another image, it changes nothing, and prints a command that wo
 A flash never times out, so to spot an abandoned one, look at the time of its last chunk on either
 page.
 
-**"Up to date" compares only versions.** Two different images with one version both count.
+## Releases
+
+Publish a file for a model, and follow its rollout at http://127.0.0.1:8080/models/valve. If it turns
+out to be bad, withdraw it, which rolls back its flashes. A device that's already on it keeps it.
+
+    ./publish.sh valve 1.0.0 /tmp/firmware.bin
+    curl -X POST 127.0.0.1:8080/api/models/valve/releases/1.0.0/withdraw
+
+**Neither can be undone.** A version can't be used again, and once a model has a release, even a
+withdrawn one, its devices take no other images. Its target is its highest release that isn't
+withdrawn, and each of its devices has a `standing`:
+
+| `standing` | The device is on |
+|-|-|
+| `up_to_date` | the target |
+| `old` | a lower release that isn't withdrawn |
+| `withdrawn` | a withdrawn release |
+| `unreleased` | any other image |
+| `missing` | no firmware |
+
+**For a model with no releases, "Up to date" compares only versions,** with the highest that any of
+its devices is on. Two different images with one version both count.
 
 ## The API
 
 | Request | What it does |
 |-|-|
 | `POST /api/devices` | Registers `{"id", "model"}` as an attached device with no firmware |
-| `GET /api/devices` | Lists the devices, each with `is_old`. `?only_old=true` lists just those |
+| `GET /api/devices` | Lists the devices, each with `standing`, `newest` and `is_old`. `?only_old=true` lists just those that aren't up to date |
 | `GET /api/devices/ID` | Returns a device's `status`, its `image` and its `flash` in progress |
 | `POST /api/devices/ID/detach` | Unplugs it, and rolls back any flash in progress |
 | `POST /api/devices/ID/attach` | Plugs it in again |
@@ -45,11 +67,15 @@ page.
 | `PUT /api/devices/ID/flashes/NUMBER/chunks/N?offset=BYTES` | Sends chunk N, counting from 0, as a raw body of up to 1 MiB |
 | `GET /api/devices/ID/flashes/NUMBER` | Returns a flash. Its `chunks` and `received` are the next chunk's N and offset |
 | `POST /api/devices/ID/flashes/NUMBER/cancel` | Gives a flash up, and rolls it back |
+| `POST /api/models/MODEL/releases` | Publishes `{"version", "size", "sha256"}`, and returns `{"model", "image", "published", "withdrawn"}` |
+| `GET /api/models/MODEL/releases` | Returns the `target`'s version, and the `releases`, highest first |
+| `POST /api/models/MODEL/releases/VERSION/withdraw` | Withdraws a release, and rolls back its flashes. A repeat changes nothing |
 
 The last chunk ends the flash, and gets 200 even if the checksum is wrong, so **read its `outcome`.**
-That's null while a flash is in progress, and then `verified`, `checksum_mismatch`, `detached` or
-`canceled`. A refused request changes nothing, and its `error` says why: `out_of_order`, `past_end`,
-`already_flashing`, `not_in_progress`, `detached` or `id_taken` with 409, or `empty_chunk` with 400.
+That's null while a flash is in progress, and then `verified`, `checksum_mismatch`, `detached`,
+`canceled` or `withdrawn`. A refused request changes nothing, and its `error` says why:
+`out_of_order`, `past_end`, `already_flashing`, `not_in_progress`, `detached`, `not_released`,
+`withdrawn`, `id_taken` or `version_taken` with 409, or `empty_chunk` with 400.
 
 A flash's `last_chunk` is the time when its latest chunk was accepted, or null before the first.
 
@@ -71,7 +97,8 @@ page still works. Writes work again as keys expire, or after a restart with a hi
 
 A full store keeps a reserve for detaches. **On a full disk it holds about 1,500 in mid-flash,** or
 from 1,200 to over 2,000 in trials. With 256M of memory full it held 9,000. Past that, a detach gets
-507 and has to be sent again.
+507 and has to be sent again. The reserve isn't for withdrawals, so **one that gets 507 has stopped
+nothing,** and has to be sent again too.
 
 ## What's proved, and what's tested
 
@@ -83,8 +110,9 @@ Run `stet prove --thorough`, and then `stet test --thorough --scripts`.
 - A flash starts with no `last_chunk`, and each chunk that it accepts sets that to the chunk's time.
 - A flash replaces its device's image exactly when all of its bytes have arrived, and the SHA-256 of
   its chunks, joined in order, is the declared one.
-- A detach or a cancel ends the flash, and leaves the device on the image that it had.
-- A flash starts exactly when its device is attached and has none in progress.
+- A detach, a cancel or a withdrawal of its image ends the flash, and leaves the device on the image
+  that it had.
+- A device lets a flash start exactly when it's attached and has none in progress.
 - A flash that ends gives an entry for the history, with its image, how much of it arrived, its
   outcome, when it started and ended, and the image before it.
 
@@ -96,18 +124,31 @@ Run `stet prove --thorough`, and then `stet test --thorough --scripts`.
   then the time of that save. That includes the save that puts it in the history.
 - A new entry in the history is of the flash that was in progress, and has the outcome that it had,
   the time of that save and the image before it. No entry is ever edited or removed.
-- Each change to a device raises the counters that its page and the bus's page watch.
+- A release is never removed, and changes only by being withdrawn, once. Its two times are those of
+  the saves that published and withdrew it.
+- Once a model has a release, its devices start flashes only of its releases.
+- A flash ends as `withdrawn` only if its model's release of that very image is withdrawn.
+- No flash of a withdrawn release starts, stays in progress, or ends in any other way. This proof
+  begins from a store that has no releases, such as a new one or one from before they existed.
+- Each change to a device or a release raises the counters that the pages watch.
 
 **Proved of the whole store, from an empty one through any number of saves:**
 - Every device is on the last image that its history has as verified, or on none if there's none.
 - The history has every flash that has ended, and no others.
 
-Nothing checks these two as the server runs, so data from an earlier release is taken on trust.
+Nothing checks these two as the server runs, so data from an earlier build is taken on trust.
 
 **Proved of the bus:**
 - Versions are ordered by their first number, then their second, then their third.
-- Given the bus's devices, the ones marked as old are exactly those with no firmware, or with a
-  lower version than another of their model, and `newest` is the highest version of that model.
+- A model's target is its highest release that isn't withdrawn, or none if there's no such release.
+- A model allows a flash exactly when it has no releases, or the version, size and checksum are
+  those of a release that isn't withdrawn.
+- Rolling back a model's flashes of an image ends every one of them, and changes no other device or
+  history.
+- Given the bus's devices and the releases, a device whose model has releases is up to date exactly
+  when it's on the target's image. Its `standing` is as in the table above, and `newest` is the target.
+- Of the other devices, the ones marked as old are exactly those with no firmware, or with a lower
+  version than another of their model, and `newest` is the highest version of that model.
 
 The proofs are about calls that don't panic, and assume that Stet's libraries, such as the store,
 work as they say. They stop at the saved data, and say nothing of a request, a reply or a page.
@@ -118,18 +159,21 @@ names, images and chunks.
 **Only tested:**
 - That each route accepts a valid request, passes on what it was sent and saves the result, which is
   compared with a plain model.
-- How versions and checksums are read, and what the replies and the pages say.
+- How versions and checksums are read, and what the replies and the pages say. That includes the
+  order of the releases, and the counts on a model's page.
 - That requests which race keep the rules, and that what was acknowledged survives a crash, a power
   loss or a failing disk.
+- That a withdrawal rolls back a full bus, all together or not at all, even if the server is killed.
 - That a detach is recorded when the disk or memory is full, that repeats don't use up the room for
   it, and that it's refused whole if even that can't be saved.
 - That a repeated write counts once and doesn't move `last_chunk`, and that one address may use over
   100,000 keys in a day.
 - That flash.sh resumes a flash of its own image, leaves any other alone, and succeeds only if its
   image is verified.
-- That data from before there was a `last_chunk` opens.
-- That an open page refreshes as its devices change, and catches up after a slow reply, an outage, a
-  connection that goes silent or being hidden.
+- That publish.sh publishes its file's image, and fails if that's refused.
+- That data from before there was a `last_chunk`, or from before releases, opens.
+- That an open page refreshes as its devices and their releases change, and catches up after a slow
+  reply, an outage, a connection that goes silent or being hidden.
 - That a refresh leaves a page as a fresh load would be, and keeps each link and word that didn't
   change, with its focus and its selection.
 
