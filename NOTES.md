@@ -1,9 +1,10 @@
 # Notes
 
 ## Open questions
-- Should a withdrawal work when the store is full? Rule 8 keeps the reserve for detaches, and a
-  withdrawal may roll back more flashes than it holds. So for now one that there's no room for gets
-  507, changes nothing, and has to be sent again.
+- May a flash be continued if its image couldn't be started now? Its release may have been withdrawn
+  since the detach, or its model may have got a first release that's another image. The ticket lists
+  no refusal for those, but a continued flash is a new one, and rule 13 covers every start. So for
+  now it gets 409 `withdrawn` or `not_released`, after the ticket's own refusals.
 
 ## Rules that must always hold
 1. A chunk is accepted only if it starts exactly where the previous one ended.
@@ -16,7 +17,7 @@
 7. What the tracker has acknowledged survives a crash.
 8. A detach is recorded even when the store is too full for other writes, while its reserve lasts.
    Past that, it gets 507, changes nothing, and has to be sent again. The reserve is spent only on
-   devices that become detached.
+   devices that become detached, so a withdrawal that there's no room for gets 507 too.
 9. A device is never removed and never changes its model, and no number is used for two of its
    flashes.
 10. An open page refreshes whenever what it shows changes, also by a publication or a withdrawal. It
@@ -26,12 +27,16 @@
 12. flash.sh never sends a file's bytes into a flash of another image, and succeeds only if its own
     image is verified.
 13. Once a model has a release, its devices start flashes only of its releases. No flash of a
-    withdrawn release starts, stays in progress or becomes verified.
+    withdrawn release starts, stays in progress or becomes verified. Continuing a flash is a start.
 14. A release is never removed and never changes its image, and a withdrawal is never undone.
 15. A device whose model has releases is up to date exactly when it's on the target's image. The
     target is the model's highest release that isn't withdrawn.
 16. A withdrawal rolls back every flash in progress of that image on that model's devices, all
     together or not at all, and no others. A device that's already on the image keeps it.
+17. A flash begins with no bytes, unless it continues its device's latest flash, which a detach cut
+    off. It then begins with just that one's image, chunks and bytes.
+18. A continued flash is verified only if all of its bytes, from before and after each detach, have
+    arrived and together match its checksum. Until then, its device stays on its last verified image.
 
 ## Other rules
 - An image's bytes aren't kept. They're hashed as they arrive.
@@ -47,17 +52,23 @@
   alone a flash of other bytes under that version, or of those bytes under another.
 - A flash that's in progress when its model gets its first release goes on, whatever its image. If
   that image is later published and withdrawn, it's rolled back like any other.
-- `detached` and `already_flashing` come before `not_released` and `withdrawn`.
+- Refusals of a start or a continue come in this order: 404, `detached` or `already_flashing`,
+  `cannot_continue`, and then `not_released` or `withdrawn`.
 - A release may be lower than the target, or have the same bytes as another.
 - A device's flashes are numbered from 1, and a chunk or a cancel for any but the one in progress is
   refused.
-- A flash that was rolled back can't be resumed. One that's in progress outlasts a restart of the
-  tracker, and never times out.
-- `last_chunk` is null before a flash's first chunk, and is kept when the flash ends. A flash that
-  was saved before there was a `last_chunk` has null, until it takes another chunk.
+- A flash that was rolled back takes no more chunks. One that a detach cut off can be continued,
+  as a new flash, however long ago that was, until its device starts another.
+- A flash that's in progress outlasts a restart of the tracker, and never times out.
+- A continued flash's counts include what it began with, also in the history. Nothing else in a
+  reply or on a page says that it was continued.
+- `last_chunk` is null until a flash takes a chunk itself, and is kept when the flash ends. A flash
+  that was saved before there was a `last_chunk` has null, until it takes another chunk.
 - Both pages show the `last_chunk` of a flash in progress beside its progress, if it has one.
 - flash.sh resumes a flash in progress that has its version, size and checksum, and says so. If the
   flash is of any other image, it changes nothing, says how to cancel it, and exits with 1.
+- flash.sh never continues a flash. On an idle device it starts from the first byte, after which the
+  flash that was cut off can't be continued.
 - flash.sh resumes a flash even if another run is still sending it. Whichever run loses the race
   for a chunk exits with 1, and the other goes on.
 - flash.sh's image is its file as it was at the start. If the bytes still to be sent are changed
