@@ -22,6 +22,7 @@ pub fn add_routes(edit router: http.Router<()>) {
   router.write("POST /api/devices/:id/flashes", start_flash)
   router.read("GET /api/devices/:id/flashes/:flash", show_flash)
   router.write("POST /api/devices/:id/flashes/:flash/cancel", cancel_flash)
+  router.write("POST /api/devices/:id/flashes/:flash/continue", continue_flash)
   router.with(http.Options { max_body: max_chunk_size }, group => {
     group.write("PUT /api/devices/:id/flashes/:flash/chunks/:number", receive_chunk)
   })
@@ -165,15 +166,26 @@ fn start_flash(_: Anyone<NoLimit>, request: Request, id: Name, image: Image) -> 
   database.write(request, rules.no_caller(), (state, tx) => {
     var device = state.device(id)
     device.start_flash(image, tx.now) catch refusal { fail device_error(refusal) }
-
-    // The device's own refusals come first. Nothing has been saved yet.
-    check_flashable(state.releases, device.model, image) catch refusal {
-      fail release_error(refusal)
-    }
-
-    state.save_device(id, device, none)
-    Created(find_flash(state, id, device.last_flash)).respond()
+    save_new_flash(edit state, id, device, image)
   })
+}
+
+fn continue_flash(_: Anyone<NoLimit>, request: Request, id: Name, flash: Size) -> Response {
+  database.write(request, rules.no_caller(), (state, tx) => {
+    image = find_flash(state, id, flash).image  // A 404 comes before any refusal.
+    var device = state.device(id)
+    ended = state.history.get((id, flash))
+    device.continue_flash(flash, ended, tx.now) catch refusal { fail device_error(refusal) }
+    save_new_flash(edit state, id, device, image)
+  })
+}
+
+// Saves a device that has just started a flash of `image`, if its model's releases allow that. So
+// the device's own refusals come first.
+fn save_new_flash(edit state: State, id: Name, device: Device, image: Image) -> Response {
+  check_flashable(state.releases, device.model, image) catch refusal { fail release_error(refusal) }
+  state.save_device(id, device, none)
+  Created(find_flash(state, id, device.last_flash)).respond()
 }
 
 fn show_flash(_: Anyone, request: Request, id: Name, flash: Size) -> FlashReply {
@@ -261,6 +273,10 @@ fn device_error(refusal: DeviceRefusal) -> error.Error {
     :detached => error.conflict("the device is detached", code: "detached")
     :already_flashing => error.conflict("a flash is already in progress", code: "already_flashing")
     :not_in_progress => error.conflict("that flash isn't in progress", code: "not_in_progress")
+    :cannot_continue => error.conflict(
+      "that flash isn't the latest, or wasn't cut off by a detach",
+      code: "cannot_continue",
+    )
   }
 }
 

@@ -31,7 +31,7 @@ pub type Outcome = verified | checksum_mismatch | detached | canceled | withdraw
 // An entry in a device's history. `previous` is the image that it had when the flash started.
 pub data EndedFlash { flash: Flash, outcome: Outcome, ended: Moment, previous: Image? }
 
-pub type DeviceRefusal = detached | already_flashing | not_in_progress
+pub type DeviceRefusal = detached | already_flashing | not_in_progress | cannot_continue
 
 pub fn Device.new(take model: Name) -> Device {
   claim result.model == model
@@ -78,14 +78,27 @@ pub fn Device.start_flash(edit self, image: Image, now: Moment) {
       and flash.has_received([])
   }
 
-  match @activity {
-    :detached => fail DeviceRefusal.detached
-    :flashing(_) => fail DeviceRefusal.already_flashing
-    :idle => {}
+  @check_idle()
+  @begin_flash(Flash(image, now))
+}
+
+// Starts a new flash where a detach cut off flash `number`. `ended` is that flash's entry in this
+// device's history, which it lacks while it's in progress.
+pub fn Device.continue_flash(edit self, number: Int, ended: EndedFlash?, now: Moment) {
+  claim succeeds
+    == (old @activity is :idle and number == old @last_flash and ended?.outcome is some(:detached))
+  claim if fails { self == old self }
+  claim @image == old @image and @model == old @model
+  claim if succeeds and ended is some(entry) {
+    @last_flash == old @last_flash + 1
+      and @activity is :flashing(flash)
+      and flash.takes_over_from(entry.flash, now)
   }
 
-  @activity = :flashing(Flash(image, now))
-  @last_flash += 1
+  @check_idle()
+  entry = ended else fail DeviceRefusal.cannot_continue
+  if number != @last_flash or entry.outcome is not :detached { fail DeviceRefusal.cannot_continue }
+  @begin_flash(entry.flash.continuation(now))
 }
 
 // Adds a chunk to flash `number`. If it's the last, the flash ends and is returned.
@@ -183,6 +196,19 @@ fn Device.flash_in_progress(self, number: Int) -> Flash {
   :flashing(flash) = @activity else fail DeviceRefusal.not_in_progress
   if number != @last_flash { fail DeviceRefusal.not_in_progress }
   flash
+}
+
+fn Device.check_idle(self) {
+  match @activity {
+    :detached => fail DeviceRefusal.detached
+    :flashing(_) => fail DeviceRefusal.already_flashing
+    :idle => {}
+  }
+}
+
+fn Device.begin_flash(edit self, flash: Flash) {
+  @activity = :flashing(flash)
+  @last_flash += 1
 }
 
 fn Device.end_flash(edit self, flash: Flash, outcome: Outcome, now: Moment) -> EndedFlash {

@@ -13,7 +13,8 @@ pub type Flash {
   pub readonly started: Moment,
   pub readonly chunks: Size,    // how many have been accepted
   pub readonly received: Size,  // how many bytes those held
-  // When the latest was accepted. It's none before the first, and in rows from before this field.
+  // When the latest was accepted. It's none until this flash takes one itself, and in rows from
+  // before this field.
   pub readonly last_chunk: Moment? = none,
   saved_hash: [u8; 106],
 }
@@ -32,6 +33,23 @@ pub fn Flash.new(image: Image, now: Moment) -> Flash {
   claim result.chunks == 0 and result.last_chunk is none and result.has_received([])
 
   Flash { image, started: now, chunks: 0, received: 0, saved_hash: Sha256.new().save_state() }
+}
+
+// A new flash of the same image, which begins with the chunks that this one has accepted.
+pub fn Flash.continuation(self, now: Moment) -> Flash {
+  claim result.takes_over_from(self, now)
+
+  Flash { ..self, started: now, last_chunk: none }
+}
+
+// True if this flash started at `now`, with just the chunks and the bytes that `earlier` had.
+pub spec fn Flash.takes_over_from(self, earlier: Flash, now: Moment) -> Bool {
+  @image == earlier.image
+    and @started == now
+    and @chunks == earlier.chunks
+    and @received == earlier.received
+    and @last_chunk is none
+    and every bytes: [u8] { @has_received(bytes) == earlier.has_received(bytes) }
 }
 
 // True if this chunk is the next one, starts where the last one ended, and fits in the image.
