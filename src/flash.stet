@@ -104,6 +104,18 @@ pub fn Flash.add(edit self, chunk: Chunk, now: Moment) {
 
 pub fn Flash.is_complete(self) -> Bool { @received == @image.size }
 
+// True if the two flashes have got equally far through one image, with the same bytes.
+pub fn Flash.has_same_progress(self, other: Flash) -> Bool {
+  claim every bytes: [u8] {
+    if result { @has_received(bytes) == other.has_received(bytes) }
+  }
+
+  @image == other.image
+    and @chunks == other.chunks
+    and @received == other.received
+    and @saved_hash == other.saved_hash
+}
+
 pub fn Flash.matches_checksum(self) -> Bool {
   claim every bytes: [u8] {
     if @has_received(bytes) { result == @image.sha256.is_of(bytes) }

@@ -213,6 +213,16 @@ pub State is saved_state.Stored {
     kept_times = tx.keeps_rule("a flash says when its latest chunk was accepted", timed)
     proved require kept_times
 
+    // A flash that began with any other bytes could be verified without its device having them.
+    earned = devices.all_changes(before.devices, (id, was, now) => {
+      device = now else return true
+      :flashing(flash) = device.activity else return true
+      was?.activity is some(:flashing(_)) or flash.received == 0 or before.was_cut_off_at(id, flash)
+    })
+
+    kept_bytes = tx.keeps_rule("a flash begins empty, or where the last one was cut off", earned)
+    proved require kept_bytes
+
     lasting = releases.all_changes(before.releases, (_, was, now) => {
       release = now else return false
       earlier = was else return release.published == tx.now and release.withdrawn is none
@@ -341,6 +351,13 @@ fn State.is_on_verified_flash(self, id: Name) -> Bool {
     and entry.flash.is_complete()
     and entry.flash.matches_checksum()
     and device.image == some(entry.flash.image)
+}
+
+// True if a detach ended this device's latest flash, when that had got just as far as `flash`.
+fn State.was_cut_off_at(self, id: Name, flash: Flash) -> Bool {
+  device = @devices.get(id) else return false
+  entry = @history.get((id, device.last_flash)) else return false
+  entry.outcome is :detached and entry.flash.has_same_progress(flash)
 }
 
 // The rules look a release up for themselves, so that a slip in `release_of` can't change them too.

@@ -202,6 +202,46 @@ test "a flash says when its latest chunk was accepted" {
   expect broken_rule(State {}, state => state.save_device("v1", sent(["ab"]), none)) == rule
 }
 
+// The bus of `half_flashed`, once its flash has ended in this way and its device is attached.
+fn idle_after(outcome: Outcome) -> State {
+  var state = half_flashed()
+  (device, entry) = ended_by(outcome)
+  var attached = device
+  attached.attach()
+  state.save_device("v1", attached, entry)
+  state
+}
+
+// Returns the rule that refuses to continue this device's latest flash, if it's passed off as one
+// that was cut off with the progress of `source`'s flash.
+fn rule_against_continuing(before: State, id: Name, source: Device) -> Text? {
+  var device = before.device(id), unplugged = source
+  device.continue_flash(device.last_flash, unplugged.detach(now), now)
+  broken_rule(before, state => state.save_device(id, device, none))
+}
+
+const beginning_rule = "a flash begins empty, or where the last one was cut off"
+
+test "a flash begins with bytes only if a detach cut off its own device's latest" {
+  outcome = each(Outcome.all)
+  expect rule_against_continuing(idle_after(outcome), "v1", sent(["ab"]))
+    == if outcome is :detached { none } else { some(beginning_rule) }
+
+  var state = idle_after(:detached), device = state.device("v1")
+  state.save_device("v2", device, none)
+  expect rule_against_continuing(state, "v2", sent(["ab"])) == beginning_rule
+
+  device.start_flash(image_of("abcd"), now)
+  entry = device.cancel_flash(2, now)
+  state.save_device("v1", device, entry)
+  expect rule_against_continuing(state, "v1", sent(["ab"])) == beginning_rule
+}
+
+test "a continued flash begins with just the image, chunks and bytes that were cut off" {
+  other = each(sent(["a"]), sent(["xy"]), sent(["abc"]), sent(["a", "b"]), sent(["ab"], "abxy"))
+  expect rule_against_continuing(idle_after(:detached), "v1", other) == beginning_rule
+}
+
 test "a change to a device is announced to its pages" {
   missed = each("v1", whole_bus)
   expect broken_rule(half_flashed(), state => {
