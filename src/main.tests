@@ -307,17 +307,29 @@ test "a detach that can't be saved at all is refused, and works once there's roo
 
 type Fault = intact | corrupt | wrong_number | gap | overlap | other_flash
 type ChunkSize = Int where 0 <= it <= 5
-type Step = begin | send(ChunkSize, Fault) | send_well(ChunkSize) | cancel | unplug | plug | crash
+type WhichFlash = previous | latest | next
+
+type Step =
+  | begin
+  | send(ChunkSize, Fault)
+  | send_well(ChunkSize)
+  | cancel
+  | unplug
+  | plug
+  | go_on(WhichFlash)
+  | replug_and_go_on
+  | crash
 
 // One device as the spec describes it. It keeps the bytes, and compares them in place of a hash.
 data Model {
   is_attached: Bool = true,
-  installed: Int? = none,      // the number of the last flash that was verified
+  installed: Int? = none,      // the version of the last flash that was verified
+  version: Int = 0,            // that of the latest flash
   chunks: List<Text>? = none,  // those of the flash in progress
   history: List<ModelEntry> = [],
 }
 
-data ModelEntry { outcome: Text, chunks: List<Text> }
+data ModelEntry { outcome: Text, version: Int, chunks: List<Text> }
 
 const firmware = "abcd"
 
@@ -325,8 +337,8 @@ fn Model.flash_number(self) -> Int { @history.size + 1 }
 
 fn Model.end_flash(edit self, outcome: Str) {
   chunks = @chunks else return
-  if outcome == "verified" { @installed = @flash_number() }
-  @history.push(ModelEntry { outcome, chunks })
+  if outcome == "verified" { @installed = @version }
+  @history.push(ModelEntry { outcome, version: @version, chunks })
   @chunks = none
 }
 
@@ -361,14 +373,41 @@ fn Model.send(edit self, size: ChunkSize, fault: Fault) {
   }
 }
 
-// Takes a step on both the model and the server. Flash n is of version n, to tell images apart.
+fn Model.go_on(edit self, which: WhichFlash) {
+  latest = if @chunks is none { @history.size } else { @flash_number() }
+  number = latest + match which {
+    :previous => -1
+    :latest => 0
+    :next => 1
+  }
+
+  reply = continue_flash("v1", number)
+  if not (1 <= number <= latest) {
+    expect reply.status() == 404
+  } else if not @is_attached {
+    expect is_refused(reply, "detached")
+  } else if @chunks is not none {
+    expect is_refused(reply, "already_flashing")
+  } else if number != latest or @history[number - 1].outcome != "detached" {
+    expect is_refused(reply, "cannot_continue")
+  } else {
+    expect reply.status() == 201
+    @chunks = @history[number - 1].chunks
+  }
+}
+
+// Takes a step on both the model and the server. Flash n is of version n, to tell images apart,
+// unless it continues another.
 fn Model.take_step(edit self, step: Step) {
   match step {
     :begin => {
       may_start = @is_attached and @chunks is none
       status = start_flash("v1", firmware, u32(@flash_number())).status()
       expect status == if may_start { 201 } else { 409 }
-      if may_start { @chunks = List<Text>() }
+      if may_start {
+        @chunks = List<Text>()
+        @version = @flash_number()
+      }
     }
     :send(size, fault) => @send(size, fault)
     :send_well(size) => @send(size, :intact)
@@ -386,6 +425,10 @@ fn Model.take_step(edit self, step: Step) {
       expect post("v1", "attach").status() == 200
       @is_attached = true
     }
+    :go_on(which) => @go_on(which)
+    :replug_and_go_on => {
+      for part in [Step.unplug, :plug, :go_on(:latest)] { @take_step(part) }
+    }
     :crash => {
       power_loss()
       start([])
@@ -393,10 +436,10 @@ fn Model.take_step(edit self, step: Step) {
   }
 }
 
-// Expects the flash whose fields begin with `prefix` to be number `number`, with these chunks.
-fn expect_flash(reply: Reply, prefix: Str, number: Int, chunks: [Text]) {
+// Expects the flash whose fields begin with `prefix` to have this number, version and chunks.
+fn expect_flash(reply: Reply, prefix: Str, number: Int, version: Int, chunks: [Text]) {
   expect reply.int_at("{prefix}number") == number
-  expect reply.json_at("{prefix}image") == json.encode(image_of(firmware, u32(number)))
+  expect reply.json_at("{prefix}image") == json.encode(image_of(firmware, u32(version)))
   expect reply.int_at("{prefix}chunks") == chunks.size
   expect reply.int_at("{prefix}received") == chunks.join("").size
 }
@@ -408,7 +451,7 @@ fn Model.expect_server_agrees(self) {
     == if @installed is some(n) { json.encode(image_of(firmware, u32(n))) } else { "null" }
   if @chunks is some(chunks) {
     expect shown.text_at("status") == "flashing"
-    expect_flash(shown, "flash.", @flash_number(), chunks)
+    expect_flash(shown, "flash.", @flash_number(), @version, chunks)
   } else {
     expect shown.json_at("flash") == "null"
     expect shown.text_at("status") == if @is_attached { "idle" } else { "detached" }
@@ -417,7 +460,7 @@ fn Model.expect_server_agrees(self) {
   for index, entry in @history {
     ended = anonymous().get("/api/devices/v1/flashes/{index + 1}")
     expect ended.text_at("outcome") == entry.outcome
-    expect_flash(ended, "", index + 1, entry.chunks)
+    expect_flash(ended, "", index + 1, entry.version, entry.chunks)
   }
 }
 
@@ -1078,6 +1121,8 @@ type RolloutStep =
   | begin(Valve, File, Major)
   | install(Valve, File, Major)
   | finish(Valve)
+  | replug(Valve)
+  | go_on(Valve)
   | crash
 
 // The valves and their releases as the ticket describes them. An image is a file and a version.
@@ -1086,6 +1131,8 @@ data Rollout {
   withdrawn: Set<Major> = Set(),
   installed: Map<Valve, (File, Major)> = Map(),
   flashing: Map<Valve, (File, Major)> = Map(),
+  cut_off: Map<Valve, (File, Major)> = Map(),  // where a detach ended the latest flash
+  latest_flash: Map<Valve, Int> = Map(),
 }
 
 fn Rollout.has_version(self, major: Major) -> Bool { @published.any(it => it.1 == major) }
@@ -1095,6 +1142,19 @@ fn Rollout.refusal(self, valve: Valve, image: (File, Major)) -> Text? {
   if @published.is_empty() { return none }
   if not @published.has(image) { return "not_released" }
   if @withdrawn.has(image.1) { "withdrawn" } else { none }
+}
+
+// Expects `reply` to have started a flash of this image, unless there's a reason to refuse one.
+fn Rollout.expect_start(edit self, reply: Reply, valve: Valve, image: (File, Major)) {
+  if @refusal(valve, image) is some(code) {
+    expect is_refused(reply, code)
+    return
+  }
+
+  expect reply.status() == 201
+  @flashing[valve] = image
+  _ = @cut_off.swap_remove(valve)
+  @latest_flash.increment(valve)
 }
 
 // Takes a step on both the model and the server. A file holds just its name.
@@ -1112,15 +1172,8 @@ fn Rollout.take_step(edit self, step: RolloutStep) {
       published = copy @published
       @flashing.retain((_, image) => not (image.1 == major and published.has(image)))
     }
-    :begin(valve, file, major) => {
-      reply = start_flash(valve.name, file.name, major)
-      if @refusal(valve, (file, major)) is some(code) {
-        expect is_refused(reply, code)
-      } else {
-        expect reply.status() == 201
-        @flashing[valve] = (file, major)
-      }
-    }
+    :begin(valve, file, major) =>
+      @expect_start(start_flash(valve.name, file.name, major), valve, (file, major))
     :install(valve, file, major) => {
       @take_step(:begin(valve, file, major))
       @take_step(:finish(valve))
@@ -1129,6 +1182,22 @@ fn Rollout.take_step(edit self, step: RolloutStep) {
       image = @flashing.swap_remove(valve) else return
       _ = finish(valve.name, image.0.name)
       @installed[valve] = image
+    }
+    :replug(valve) => {
+      for action in ["detach", "attach"] { expect post(valve.name, action).status() == 200 }
+      if @flashing.swap_remove(valve) is some(image) { @cut_off[valve] = image }
+    }
+    :go_on(valve) => {
+      reply =
+        continue_flash(valve.name, @latest_flash.get(valve) else panic("each has had a flash"))
+      if @cut_off.get(valve) is some(image) {
+        @expect_start(reply, valve, image)
+      } else {
+        expect is_refused(
+          reply,
+          if @flashing.has(valve) { "already_flashing" } else { "cannot_continue" },
+        )
+      }
     }
     :crash => {
       power_loss()
@@ -1178,6 +1247,13 @@ test "a rollout agrees with a plain model" (steps: List<RolloutStep>) {
       rollout.take_step(step)
       rollout.expect_server_agrees()
     }
+
+    // Few runs would draw both of these steps after a release.
+    for valve in Valve.all {
+      for step in [RolloutStep.replug(valve), :go_on(valve)] { rollout.take_step(step) }
+    }
+
+    rollout.expect_server_agrees()
   })
 }
 
@@ -1352,5 +1428,55 @@ test "once a model has a release, a flash can be continued only if its image is 
     _ = withdraw("valve", "1.1.0")
     expect outcome_of("valve-1", 3) == "withdrawn" and is_on("valve-1", file_a, "1.0.0")
     expect is_refused(continue_flash("valve-1", 3), "cannot_continue")
+  })
+}
+
+test "of a start and several continues at once, one gets the device" {
+  with_bus(() => {
+    cut_off()
+    _ = post("valve-1", "attach")
+    replies = simulate(only: [], () => tasks.map_index(3, at => {
+      if at == 0 { start_flash("valve-1", file_x, 2) } else { continue_flash("valve-1", 2) }
+    }))
+
+    expect replies.count(reply => is_refused(reply, "already_flashing")) == 2
+    expect replies.any(reply => reply.body == device("valve-1").json_at("flash"))
+    expect finish("valve-1", if replies[0].status() == 201 { file_x } else { file_f }) == 3
+  })
+}
+
+test "a continue that races a withdrawal is refused, or rolled back" {
+  with_bus(() => {
+    cut_off()
+    _ = post("valve-1", "attach")
+    _ = publish("valve", file_f, "1.1.0")
+    (continued, withdrawal) = simulate(
+      only: [],
+      () => tasks.all(() => continue_flash("valve-1", 2), () => withdraw("valve", "1.1.0")),
+    )
+
+    expect withdrawal.status() == 200 and device("valve-1").text_at("status") == "idle"
+    expect is_refused(continued, "withdrawn") or outcome_of("valve-1", 3) == "withdrawn"
+  })
+}
+
+test "whatever fails, a continue that's sent again with its idempotency key counts once" {
+  with_bus(() => {
+    cut_off()
+    _ = post("valve-1", "attach")
+    first = simulate(() => post_with_key("valve-1", "flashes/2/continue", "k"))
+    if first.end is :status(201) { expect device("valve-1").json_at("flash") == first.body }
+    expect post_with_key("valve-1", "flashes/2/continue", "k").int_at("number") == 3
+    expect send_chunk("valve-1", 3, 2, 4, "ef").text_at("outcome") == "verified"
+  })
+}
+
+test "a continue doesn't spend a full disk's reserve" {
+  with_bus(() => {
+    cut_off()
+    _ = post("valve-1", "attach")
+    fill_disk()
+    saved = stored_rows()
+    expect continue_flash("valve-1", 2).status() == 507 and stored_rows() == saved
   })
 }
