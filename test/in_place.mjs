@@ -97,6 +97,21 @@ await test("a checksum stays selected through a flash and its rollback", async (
   assert.equal(`${selection}`, sha256, "the checksum is no longer selected");
 });
 
+await test("both pages follow a flash that's cut off and continued", async () => {
+  await install("valve-1", "1.0.0");
+  await send("valve-1", await startFlash("valve-1", "1.1.0"), 6);
+  for (const action of ["detach", "attach"]) await call("POST", `/valve-1/${action}`);
+  const [bus, device] = [await visit("/"), await visit("/devices/valve-1")];
+  const selection = device.document.select(device.document.querySelector("code").firstChild, 0, 64);
+
+  const flash = await call("POST", "/valve-1/flashes/2/continue");
+  await until(() => device.shows("60%: 6 of 10 bytes") && bus.shows("Flashing 1.1.0: 60%"));
+  assert.equal(`${selection}`, sha256, "the checksum is no longer selected");
+  await send("valve-1", flash, 4);
+  for (const tab of [bus, device]) await caughtUp(tab);
+  assert(device.shows("Updated from 1.0.0") && device.shows("Rolled back to 1.0.0: detached"));
+});
+
 await test("a link keeps the focus and its device as rows go and come", async () => {
   const tab = await visit("/?only_old=true");
   const focused = link(tab, "valve-2");

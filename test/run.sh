@@ -40,6 +40,9 @@ start
 expect '0%: 3 of 72,057,594,037,927,936 bytes' /devices/v1
 expect "$checksum" /api/devices/v1/detach --request POST
 expect 'Rolled back to 1.0.0: detached' /devices/v1
+expect 'status 200' /api/devices/v1/attach --request POST
+expect 'status 201' /api/devices/v1/flashes/2/continue --request POST
+expect '0%: 3 of 72,057,594,037,927,936 bytes' /devices/v1
 
 # Fill the bus.
 seq 2 10000 | awk -v url="$URL" '{
