@@ -3,7 +3,8 @@
 An HTTP service that tracks chunked firmware transfers to the devices on a simulated field bus.
 Each device has a live page with its image, its flash in progress and its history, and a supervisor
 has one that shows which devices are on old firmware, and one for each model's releases. A device
-that's unplugged during a flash goes back to its last verified image.
+that's unplugged during a flash goes back to its last verified image, and the flash can be continued
+once it's plugged in again.
 
 ## Running it
 
@@ -25,6 +26,13 @@ Then unplug it in the middle of the next flash, which leaves it on 1.0.0:
 
     PAUSE=0.3 ./flash.sh valve-1 1.1.0 /tmp/firmware.bin &
     sleep 2; curl -X POST 127.0.0.1:8080/api/devices/valve-1/detach
+
+Plug it in again and continue that flash, so that only the rest has to be sent. **Continue it before
+you run flash.sh,** which otherwise starts a new flash from the first byte.
+
+    curl -X POST 127.0.0.1:8080/api/devices/valve-1/attach
+    curl -X POST 127.0.0.1:8080/api/devices/valve-1/flashes/2/continue
+    ./flash.sh valve-1 1.1.0 /tmp/firmware.bin
 
 If flash.sh is interrupted, run the same command again, and it resumes the flash. If the device is
 in the middle of another image, it changes nothing, and prints a command that would cancel that.
@@ -67,6 +75,7 @@ its devices is on. Two different images with one version both count.
 | `PUT /api/devices/ID/flashes/NUMBER/chunks/N?offset=BYTES` | Sends chunk N, counting from 0, as a raw body of up to 1 MiB |
 | `GET /api/devices/ID/flashes/NUMBER` | Returns a flash. Its `chunks` and `received` are the next chunk's N and offset |
 | `POST /api/devices/ID/flashes/NUMBER/cancel` | Gives a flash up, and rolls it back |
+| `POST /api/devices/ID/flashes/NUMBER/continue` | If a detach cut off the device's latest flash, starts a new one with its image, `chunks` and `received`, and returns that |
 | `POST /api/models/MODEL/releases` | Publishes `{"version", "size", "sha256"}`, and returns `{"model", "image", "published", "withdrawn"}` |
 | `GET /api/models/MODEL/releases` | Returns the `target`'s version, and the `releases`, highest first |
 | `POST /api/models/MODEL/releases/VERSION/withdraw` | Withdraws a release, and rolls back its flashes. A repeat changes nothing |
@@ -74,10 +83,12 @@ its devices is on. Two different images with one version both count.
 The last chunk ends the flash, and gets 200 even if the checksum is wrong, so **read its `outcome`.**
 That's null while a flash is in progress, and then `verified`, `checksum_mismatch`, `detached`,
 `canceled` or `withdrawn`. A refused request changes nothing, and its `error` says why:
-`out_of_order`, `past_end`, `already_flashing`, `not_in_progress`, `detached`, `not_released`,
-`withdrawn`, `id_taken` or `version_taken` with 409, or `empty_chunk` with 400.
+`out_of_order`, `past_end`, `already_flashing`, `not_in_progress`, `detached`, `cannot_continue`,
+`not_released`, `withdrawn`, `id_taken` or `version_taken` with 409, or `empty_chunk` with 400.
+A flash can't be continued if its model's releases wouldn't let it start now.
 
-A flash's `last_chunk` is the time when its latest chunk was accepted, or null before the first.
+A flash's `last_chunk` is the time when its latest chunk was accepted. It's null until the flash
+takes a chunk itself, even if it continues another.
 
 A write that's repeated within a day, with the same `Idempotency-Key` header, gets its first reply
 again. It runs again if it was refused, or if it was a detach made while the store was full.
@@ -109,16 +120,22 @@ Run `stet prove --thorough`, and then `stet test --thorough --scripts`.
   one ended, isn't empty, and stays within the declared size. A refused chunk changes nothing.
 - A flash starts with no `last_chunk`, and each chunk that it accepts sets that to the chunk's time.
 - A flash replaces its device's image exactly when all of its bytes have arrived, and the SHA-256 of
-  its chunks, joined in order, is the declared one.
+  its chunks, joined in order, is the declared one. A continued flash's chunks include those from
+  before each detach.
 - A detach, a cancel or a withdrawal of its image ends the flash, and leaves the device on the image
   that it had.
 - A device lets a flash start exactly when it's attached and has none in progress.
+- Given a flash's entry in the history, a device lets it be continued exactly when it's the latest,
+  a detach ended it, and the device is attached and has none in progress. The new flash has the next
+  number, its own start, and the old one's image, chunks and bytes. The device keeps its image.
 - A flash that ends gives an entry for the history, with its image, how much of it arrived, its
   outcome, when it started and ended, and the image before it.
 
 **Proved of what any route saves, and also checked at every save:**
 - A device is never removed, and keeps its model. Its flashes are numbered from 1, as they start.
 - Its image changes only to a verified one, and a verified one is always put on it.
+- A flash begins with no bytes, or else with just the image, chunks and bytes of its own device's
+  latest flash, which a detach ended.
 - A flash keeps its image and its start, and its counts never go down, until it's in the history.
 - A flash's `last_chunk` starts as null. It changes only in a save that adds a chunk to it, and is
   then the time of that save. That includes the save that puts it in the history.
@@ -126,7 +143,7 @@ Run `stet prove --thorough`, and then `stet test --thorough --scripts`.
   the time of that save and the image before it. No entry is ever edited or removed.
 - A release is never removed, and changes only by being withdrawn, once. Its two times are those of
   the saves that published and withdrew it.
-- Once a model has a release, its devices start flashes only of its releases.
+- Once a model has a release, its devices start or continue flashes only of its releases.
 - A flash ends as `withdrawn` only if its model's release of that very image is withdrawn.
 - No flash of a withdrawn release starts, stays in progress, or ends in any other way. This proof
   begins from a store that has no releases, such as a new one or one from before they existed.
@@ -168,10 +185,11 @@ names, images and chunks.
   it, and that it's refused whole if even that can't be saved.
 - That a repeated write counts once and doesn't move `last_chunk`, and that one address may use over
   100,000 keys in a day.
-- That flash.sh resumes a flash of its own image, leaves any other alone, and succeeds only if its
-  image is verified.
+- That flash.sh resumes a flash of its own image, even a continued one, leaves any other alone, and
+  succeeds only if its image is verified.
 - That publish.sh publishes its file's image, and fails if that's refused.
-- That data from before there was a `last_chunk`, or from before releases, opens.
+- That data from before there was a `last_chunk`, from before releases, or from before flashes could
+  be continued, opens.
 - That an open page refreshes as its devices and their releases change, and catches up after a slow
   reply, an outage, a connection that goes silent or being hidden.
 - That a refresh leaves a page as a fresh load would be, and keeps each link and word that didn't
