@@ -122,12 +122,14 @@ Run `stet prove --thorough`, and then `stet test --thorough --scripts`.
 - A flash replaces its device's image exactly when all of its bytes have arrived, and the SHA-256 of
   its chunks, joined in order, is the declared one. A continued flash's chunks include those from
   before each detach.
-- A detach, a cancel or a withdrawal of its image ends the flash, and leaves the device on the image
-  that it had.
+- A detach, a cancel or a withdrawal of the image being flashed ends the flash, and leaves the device
+  on the image that it had.
 - A device lets a flash start exactly when it's attached and has none in progress.
-- Given a flash's entry in the history, a device lets it be continued exactly when it's the latest,
-  a detach ended it, and the device is attached and has none in progress. The new flash has the next
-  number, its own start, and the old one's image, chunks and bytes. The device keeps its image.
+- It lets a flash be continued exactly when one could start, and that flash is its latest and was
+  ended by a detach. Finding that flash in the history is only tested. Its model's releases can still
+  refuse a start or a continue, as below.
+- A continued flash has the next number, its own start time, and the old one's image, chunks and
+  bytes. The device keeps its image.
 - A flash that ends gives an entry for the history, with its image, how much of it arrived, its
   outcome, when it started and ended, and the image before it.
 
@@ -136,18 +138,19 @@ Run `stet prove --thorough`, and then `stet test --thorough --scripts`.
 - Its image changes only to a verified one, and a verified one is always put on it.
 - A flash begins with no bytes, or else with just the image, chunks and bytes of its own device's
   latest flash, which a detach ended.
-- A flash keeps its image and its start, and its counts never go down, until it's in the history.
+- A flash in progress keeps its image and its start time, and its counts never go down.
 - A flash's `last_chunk` starts as null. It changes only in a save that adds a chunk to it, and is
   then the time of that save. That includes the save that puts it in the history.
-- A new entry in the history is of the flash that was in progress, and has the outcome that it had,
-  the time of that save and the image before it. No entry is ever edited or removed.
+- The save that ends a flash puts it in the history, with its true outcome, the time of that save and
+  the image before it. No entry is added in any other way, and none is ever edited or removed.
 - A release is never removed, and changes only by being withdrawn, once. Its two times are those of
   the saves that published and withdrew it.
 - Once a model has a release, its devices start or continue flashes only of its releases.
 - A flash ends as `withdrawn` only if its model's release of that very image is withdrawn.
-- No flash of a withdrawn release starts, stays in progress, or ends in any other way. This proof
-  begins from a store that has no releases, such as a new one or one from before they existed.
-- Each change to a device or a release raises the counters that the pages watch.
+- Withdrawing a release ends all of its flashes in progress as `withdrawn`, and no more start. This
+  proof begins from a store that has no releases, such as a new one or one from before they existed.
+- Each change to a device or a release is counted, so that open pages can be told of it. That they
+  then refresh is only tested.
 
 **Proved of the whole store, from an empty one through any number of saves:**
 - Every device is on the last image that its history has as verified, or on none if there's none.
@@ -162,13 +165,15 @@ Nothing checks these two as the server runs, so data from an earlier build is ta
   those of a release that isn't withdrawn.
 - Rolling back a model's flashes of an image ends every one of them, and changes no other device or
   history.
-- Given the bus's devices and the releases, a device whose model has releases is up to date exactly
-  when it's on the target's image. Its `standing` is as in the table above, and `newest` is the target.
-- Of the other devices, the ones marked as old are exactly those with no firmware, or with a lower
-  version than another of their model, and `newest` is the highest version of that model.
+- If a device's model has releases, its `standing` is as in the table above, so it's `up_to_date`
+  exactly when it's on the target's image. `newest` is the target. Its `is_old` is only tested.
+- If its model has none, `is_old` is true exactly when it has no firmware, or another device of its
+  model is on a higher version. `newest` is the highest version that any of them is on. Its
+  `standing` is only tested.
 
 The proofs are about calls that don't panic, and assume that Stet's libraries, such as the store,
-work as they say. They stop at the saved data, and say nothing of a request, a reply or a page.
+work as they say. They say nothing of how a request is read, of what a reply or a page shows, or of
+flash.sh and publish.sh.
 
 **Only checked at run time, and tested:** that the bus has at most 10,000 devices, and the limits on
 names, images and chunks.
