@@ -1,10 +1,7 @@
 # Notes
 
 ## Open questions
-- May a flash be continued if its image couldn't be started now? Its release may have been withdrawn
-  since the detach, or its model may have got a first release that's another image. The ticket lists
-  no refusal for those, but a continued flash is a new one, and rule 13 covers every start. So for
-  now it gets 409 `withdrawn` or `not_released`, after the ticket's own refusals.
+None.
 
 ## Rules that must always hold
 1. A chunk is accepted only if it starts exactly where the previous one ended.
@@ -53,7 +50,8 @@
 - A flash that's in progress when its model gets its first release goes on, whatever its image. If
   that image is later published and withdrawn, it's rolled back like any other.
 - Refusals of a start or a continue come in this order: 404, `detached` or `already_flashing`,
-  `cannot_continue`, and then `not_released` or `withdrawn`.
+  `cannot_continue`, and then `not_released` or `withdrawn`. A continue goes by the releases as they
+  are now, and not as they were before the detach.
 - A release may be lower than the target, or have the same bytes as another.
 - A device's flashes are numbered from 1, and a chunk or a cancel for any but the one in progress is
   refused.
