@@ -5,10 +5,9 @@
 set -eu
 [ $# -eq 3 ] || { echo "usage: $0 DEVICE VERSION FILE" >&2; exit 2; }
 device=$1 version=$2 file=$3
-device_url=${URL:-http://127.0.0.1:8080}/api/devices/$device
+. "$(dirname "$(readlink -f "$0")")/client.sh"
+device_url=$api/devices/$device
 chunk_size=${CHUNK_SIZE:-65536}
-
-call() { reply=$(curl --silent --show-error --fail-with-body "$@") || { echo "$reply" >&2; exit 1; }; echo "$reply"; }
 
 # Prints the field $1 of the JSON in $flash.
 field() { echo "$flash" | sed "s/.*\"$1\":\"\{0,1\}\([^\",}]*\).*/\1/"; }
@@ -19,15 +18,14 @@ is_own_flash() {
     [ "$(field size)" -eq "$size" ] && [ "$(field sha256)" = "$sha256" ]
 }
 
-size=$(wc -c < "$file")
-sha256=$(sha256sum < "$file" | cut -d ' ' -f 1)
+read_image "$version" "$file"
 
 # The device's own image comes before its flash, and has fields with the same names.
 flash=$(call "$device_url")
 flash=${flash#*'"flash":'}
 
 if [ "$flash" = 'null}' ]; then
-  flash=$(call "$device_url/flashes" --json "{\"version\": \"$version\", \"size\": $size, \"sha256\": \"$sha256\"}")
+  flash=$(call "$device_url/flashes" --json "$image")
 elif is_own_flash; then
   echo "$device: resuming flash $(field number), which has $(field received) of $size bytes" >&2
 else

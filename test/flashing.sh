@@ -18,6 +18,11 @@ api() {
   curl --silent --show-error --fail-with-body "$URL/api/devices$path" "$@"
 }
 
+checksum() { sha256sum < "$1" | cut -d ' ' -f 1; }
+
+# Registers the device $1, as a valve or else as the model $2.
+register() { api '' --json "{\"id\": \"$1\", \"model\": \"${2:-valve}\"}" > /dev/null; }
+
 # Expects the file $1 to contain each of the other arguments.
 has() {
   name=$1
@@ -57,4 +62,12 @@ run() {
   : > requests
   flash "$@" > /dev/null 2> errors || status=$?
   [ "$status" -eq "$expected" ] || { echo "flash.sh $* exited with $status: $(cat errors)"; exit 1; }
+}
+
+# Runs publish.sh with all but the first argument, and expects it to exit with that one.
+publish() {
+  expected=$1 status=0
+  shift
+  "$publish_script" "$@" > reply 2> errors || status=$?
+  [ "$status" -eq "$expected" ] || { echo "publish.sh $* exited with $status: $(cat errors)"; exit 1; }
 }

@@ -6,14 +6,6 @@ start
 printf bbbbbb > b
 printf xxxxxx > x
 
-# Runs publish.sh with all but the first argument, and expects it to exit with that one.
-publish() {
-  expected=$1 status=0
-  shift
-  "$publish_script" "$@" > reply 2> errors || status=$?
-  [ "$status" -eq "$expected" ] || { echo "publish.sh $* exited with $status: $(cat errors)"; exit 1; }
-}
-
 echo "a file is published with its size and its checksum"
 publish 0 valve 1.10.0 b
 has reply '"model":"valve"' '"version":"1.10.0","size":6,' "$(sha256sum < b | cut -d ' ' -f 1)"
@@ -36,3 +28,9 @@ for image in empty absent .; do publish 1 valve 2.0.0 "$image"; done
 cat b | publish 1 valve 2.0.0 /dev/stdin
 publish 2 valve 2.0.0
 curl --silent "$URL/api/models/valve/releases" | cmp - before
+
+echo "both commands can be run through a link"
+ln -s "$publish_script" "$flash_script" .
+./publish.sh valve 2.0.0 b > /dev/null
+register valve-1
+./flash.sh valve-1 2.0.0 b > /dev/null

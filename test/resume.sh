@@ -4,9 +4,6 @@ set -e
 . "$(dirname "$0")/flashing.sh"
 start
 
-checksum() { sha256sum < "$1" | cut -d ' ' -f 1; }
-register() { api '' --json "{\"id\": \"$1\", \"model\": \"valve\"}" > /dev/null; }
-
 # Starts a flash of `file` as 1.0.0 on the device $1, and sends it "abc". $2 takes the place of
 # those bytes, and $3 of the file's size.
 begin() {
