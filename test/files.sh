@@ -18,3 +18,44 @@ api /valve-1/flashes/1/continue --request POST --write-out ' status %{http_code}
 has reply '"received":4,' 'status 201'
 run 0 valve-1 1.0.0 f
 shows /valve-1/flashes/2 '"outcome":"verified"'
+
+# Gives both commands the file $3, with a new model and device. They have to exit with $1, and to
+# use the image of `f` if that's 0, or else change nothing. $2 says what their standard input is.
+try_both() {
+  id=kind-$((kinds += 1))
+  register $id $id
+  for command in run publish; do
+    case $2 in
+      pipe) echo other | $command "$1" $id 1.0.0 "$3" ;;
+      f) $command "$1" $id 1.0.0 "$3" < f ;;
+    esac
+  done
+  curl --silent "$URL/api/models/$id/releases" > releases
+  if [ "$1" -eq 0 ]; then
+    has releases "\"size\":6,\"sha256\":\"$(checksum f)\""
+    shows /$id "\"status\":\"idle\",\"image\":{\"version\":\"1.0.0\",\"size\":6,\"sha256\":\"$(checksum f)\""
+  else
+    has releases '"releases":[]'
+    shows /$id/flashes/1 not_found
+  fi
+}
+
+echo "a regular file is used, whatever its name"
+for name in -f --help - 'a b' '*' 'a\nb' @f; do
+  cp f "./$name"
+  try_both 0 pipe "$name"
+done
+ln -s f link
+try_both 0 pipe link
+try_both 0 f /dev/stdin
+
+echo "anything else changes nothing"
+: > empty
+mkfifo fifo
+ln -s fifo to_fifo
+ln -s absent to_absent
+for name in /dev/stdin /dev/fd/0 fifo to_fifo /dev/null /dev/zero . absent to_absent ''; do
+  try_both 1 pipe "$name"
+  has errors "isn't a regular file"
+done
+try_both 1 pipe empty
