@@ -63,6 +63,8 @@ None.
 - `last_chunk` is null until a flash takes a chunk itself, and is kept when the flash ends. A flash
   that was saved before there was a `last_chunk` has null, until it takes another chunk.
 - Both pages show the `last_chunk` of a flash in progress beside its progress, if it has one.
+- flash.sh and publish.sh take only a regular file, or a link to one. Given anything else, such as a
+  pipe, they say so, change nothing and exit with 1.
 - flash.sh resumes a flash in progress that has its version, size and checksum, and says so. If the
   flash is of any other image, it changes nothing, says how to cancel it, and exits with 1.
 - flash.sh never continues a flash. On an idle device it starts from the first byte, after which the

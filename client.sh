@@ -6,6 +6,7 @@ fail() { printf '%s\n' "$1" >&2; exit 1; }
 
 # Sets `size` and `sha256` to those of the file $2, and `image` to its JSON as the version $1.
 read_image() {
+  [ -f "$2" ] || fail "$2 isn't a regular file"
   size=$(wc -c < "$2")
   sha256=$(sha256sum < "$2" | cut -d ' ' -f 1)
   image="{\"version\": \"$1\", \"size\": $size, \"sha256\": \"$sha256\"}"

@@ -39,7 +39,7 @@ fi
 flash_number=$(field number) number=$(field chunks) offset=$(field received)
 while [ "$offset" -lt "$size" ]; do
   sleep "${PAUSE:-0}"
-  flash=$(tail -c "+$((offset + 1))" "$file" 2> /dev/null | head -c "$chunk_size" |
+  flash=$(tail -c "+$((offset + 1))" < "$file" 2> /dev/null | head -c "$chunk_size" |
     call "$device_url/flashes/$flash_number/chunks/$number?offset=$offset" \
       --request PUT --header 'content-type: application/octet-stream' --data-binary @-)
   number=$((number + 1)) offset=$((offset + chunk_size))
