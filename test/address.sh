@@ -23,3 +23,11 @@ try_address() {
 
 echo "an address may end in a slash"
 try_address "$URL/" valve-1 valve
+
+echo "every way to write it works alike"
+for host in "$URL" "${URL#http://}" "HTTP://localhost:$PORT"; do
+  for ending in '' / // ///; do
+    id=way-$((ways += 1))
+    try_address "$host$ending" $id $id
+  done
+done
