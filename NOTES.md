@@ -65,6 +65,7 @@ None.
 - Both pages show the `last_chunk` of a flash in progress beside its progress, if it has one.
 - flash.sh and publish.sh take only a regular file, or a link to one. Given anything else, such as a
   pipe, they say so, change nothing and exit with 1.
+- Both ignore any slashes at the end of `URL`.
 - flash.sh resumes a flash in progress that has its version, size and checksum, and says so. If the
   flash is of any other image, it changes nothing, says how to cancel it, and exits with 1.
 - flash.sh never continues a flash. On an idle device it starts from the first byte, after which the

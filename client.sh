@@ -1,6 +1,7 @@
 # What flash.sh and publish.sh share. URL is the tracker's address.
 
-api=${URL:-http://127.0.0.1:8080}/api
+address=${URL:-http://127.0.0.1:8080}
+api=$(printf '%s\n' "$address" | sed 's|/*$||')/api
 
 fail() { printf '%s\n' "$1" >&2; exit 1; }
 
