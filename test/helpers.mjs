@@ -1,5 +1,7 @@
-// What the tests of the pages' script share.
+// What the tests in JavaScript share.
 import assert from "node:assert/strict";
+import { once } from "node:events";
+import { createServer } from "node:http";
 import { setTimeout as sleep } from "node:timers/promises";
 
 export const server = process.env.URL;
@@ -19,4 +21,11 @@ export async function until(condition) {
     assert(tries < 3000, `this never came true: ${condition}`);
     await sleep(10);
   }
+}
+
+// Starts another server beside the tracker, and returns its address.
+export async function serve(handler) {
+  const other = createServer(handler).listen(0, "127.0.0.1").unref();
+  await once(other, "listening");
+  return `http://127.0.0.1:${other.address().port}`;
 }
