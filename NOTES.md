@@ -65,7 +65,10 @@ None.
 - Both pages show the `last_chunk` of a flash in progress beside its progress, if it has one.
 - flash.sh and publish.sh take only a regular file, or a link to one. Given anything else, such as a
   pipe, they say so, change nothing and exit with 1.
-- Both ignore any slashes at the end of `URL`.
+- Both ignore any slashes at the end of `URL`, and neither follows a redirect.
+- If any answer isn't the tracker's, or there's none, they exit with 1 and say that the address didn't
+  answer as the tracker. They name it as it was given, without any user or password. A 401, 403, 407
+  or 502 is never the tracker's. Any other refusal that's in its format is shown as it is.
 - flash.sh resumes a flash in progress that has its version, size and checksum, and says so. If the
   flash is of any other image, it changes nothing, says how to cancel it, and exits with 1.
 - flash.sh never continues a flash. On an idle device it starts from the first byte, after which the

@@ -5,16 +5,36 @@ api=$(printf '%s\n' "$address" | sed 's|/*$||')/api
 
 fail() { printf '%s\n' "$1" >&2; exit 1; }
 
-# Sets `size` and `sha256` to those of the file $2, and `image` to its JSON as the version $1.
+# This may end up in a build job's log, so it leaves out any password.
+fail_as_not_tracker() {
+  fail "$(printf '%s\n' "$address" | sed -E 's|^([^/]*//)?[^/]*@|\1|') didn't answer as the tracker: $1"
+}
+
+# Sets `size` and `sha256` to those of the file $2, and `image` to its JSON as the version $1. That's
+# written just as the tracker writes it, which drops a version's leading zeros, as in 2027.01.07.
 read_image() {
   [ -f "$2" ] || fail "$2 isn't a regular file"
   size=$(wc -c < "$2")
   sha256=$(sha256sum < "$2" | cut -d ' ' -f 1)
-  image="{\"version\": \"$1\", \"size\": $size, \"sha256\": \"$sha256\"}"
+  image=$(printf '{"version":"%s","size":%d,"sha256":"%s"}' \
+    "$(printf '%s\n' "$1" | sed -E 's/(^|\.)0+([0-9])/\1\2/g')" "$size" "$sha256")
 }
 
-# Passes its arguments to curl, and prints the reply.
+# Passes all but its first two arguments to curl, and prints the reply. Anything may be answering at
+# the address, so this fails unless the status is $1 and the reply matches the pattern $2.
 call() {
-  reply=$(curl --silent --show-error --fail-with-body --globoff "$@") || fail "$reply"
-  printf '%s\n' "$reply"
+  wanted="$1 $2"
+  shift 2
+  answer=$(curl --silent --show-error --fail-with-body --globoff --no-location \
+    --write-out ' %{http_code}' "$@") || true
+  reply=${answer% *} status=${answer##* }
+
+  case "$status $reply" in
+    $wanted) printf '%s\n' "$reply" ;;
+    000*) fail_as_not_tracker "there was no reply" ;;
+    # The tracker asks nobody to sign in and isn't a gateway, however like its own these look.
+    40[137]* | 502*) fail_as_not_tracker "it sent status $status" ;;
+    [45]??' {"error":"'*'","message":"'*'"}') fail "$reply" ;;
+    *) fail_as_not_tracker "it sent some other reply, with status $status" ;;
+  esac
 }

@@ -12,35 +12,37 @@ chunk_size=${CHUNK_SIZE:-65536}
 # Prints the field $1 of the JSON in $flash.
 field() { echo "$flash" | sed "s/.*\"$1\":\"\{0,1\}\([^\",}]*\).*/\1/"; }
 
-# True if $flash is of this image. The tracker drops a version's leading zeros, as in 2027.01.07.
-is_own_flash() {
-  [ "$(field version)" = "$(printf '%s\n' "$version" | sed -E 's/(^|\.)0+([0-9])/\1\2/g')" ] &&
-    [ "$(field size)" -eq "$size" ] && [ "$(field sha256)" = "$sha256" ]
-}
-
 read_image "$version" "$file"
 
+# This matches what follows the number in a flash of this image.
+own_flash=',"image":'$image',"chunks":*,"received":*,"outcome":*}'
+
 # The device's own image comes before its flash, and has fields with the same names.
-flash=$(call "$device_url")
+flash=$(call 200 '{"id":"'"$device"'","model":*,"status":*,"flash":*}' "$device_url")
 flash=${flash#*'"flash":'}
 
-if [ "$flash" = 'null}' ]; then
-  flash=$(call "$device_url/flashes" --json "$image")
-elif is_own_flash; then
-  echo "$device: resuming flash $(field number), which has $(field received) of $size bytes" >&2
-else
-  echo "$device: flash $(field number) is in progress, of another image with version $(field version)" >&2
-  echo "To cancel it, run:" >&2
-  echo "  curl -X POST $device_url/flashes/$(field number)/cancel" >&2
-  exit 1
-fi
+case $flash in
+  'null}')
+    flash=$(call 201 '{"number":*'"$own_flash" "$device_url/flashes" --json "$image")
+    ;;
+  '{"number":'*',"image":'"$image",*)
+    echo "$device: resuming flash $(field number), which has $(field received) of $size bytes" >&2
+    ;;
+  '{"number":'*',"image":{"version":'*)
+    echo "$device: flash $(field number) is in progress, of another image with version $(field version)" >&2
+    echo "To cancel it, run:" >&2
+    fail "  curl -X POST $device_url/flashes/$(field number)/cancel"
+    ;;
+  *) fail_as_not_tracker "it sent some other kind of device" ;;
+esac
 
 # Each chunk names this flash, so none can go into one that takes its place.
 flash_number=$(field number) number=$(field chunks) offset=$(field received)
 while [ "$offset" -lt "$size" ]; do
   sleep "${PAUSE:-0}"
   flash=$(tail -c "+$((offset + 1))" < "$file" 2> /dev/null | head -c "$chunk_size" |
-    call "$device_url/flashes/$flash_number/chunks/$number?offset=$offset" \
+    call 200 '{"number":'"$flash_number$own_flash" \
+      "$device_url/flashes/$flash_number/chunks/$number?offset=$offset" \
       --request PUT --header 'content-type: application/octet-stream' --data-binary @-)
   number=$((number + 1)) offset=$((offset + chunk_size))
 done

@@ -6,4 +6,5 @@ model=$1 version=$2 file=$3
 . "$(dirname "$(readlink -f "$0")")/client.sh"
 
 read_image "$version" "$file"
-call "$api/models/$model/releases" --json "$image"
+call 201 '{"model":"'"$model"'","image":'"$image"',"published":*}' \
+  "$api/models/$model/releases" --json "$image"

@@ -104,6 +104,11 @@ for (const [label, forge] of Object.entries(forgeries)) {
   }
 }
 
+console.log("the address is named without its password");
+const secret = await proxy(0, forgeries["no body"]);
+const { errors } = await run("publish.sh", "secret", { URL: secret.replace("//", "//ci:hunter2@") });
+assert(errors.startsWith(`${secret} didn't answer`) && !errors.includes("hunter2"), errors);
+
 console.log("both work through a proxy that passes the tracker's replies on");
 await register("proxied", "proxied");
 for (const script of ["publish.sh", "flash.sh"]) {
