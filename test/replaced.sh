@@ -39,13 +39,61 @@ head -c 100000 /dev/urandom > old
 head -c 120000 /dev/urandom > new
 list_builds
 cp old fw
-while kill -0 $server 2> /dev/null && [ ! -e stop ]; do
+until [ -e stop ]; do
   for build in new old; do cp $build next && mv next fw && sleep 0.02; done
 done &
 renamer=$!
+trap 'kill $server; [ -e stop ] || kill $renamer' EXIT
 for count in $(seq 0 99); do try_publish valve 1.0.$count; done
 for count in $(seq 0 99); do try_flash pump-$count; done
 : > stop
 wait $renamer
 has releases '"target":"1.0.'
 shows '' '"status":"idle","image":{'
+
+# Each of these tools is counted as it starts, and the script `change` runs just before number $MOMENT.
+# So the file changes at every point of a command in turn, whichever way that reads it.
+mkdir tools
+cat > tools/tool << END
+#!/bin/sh
+PATH='$PATH'
+count=1
+until mkdir started/\$count 2> /dev/null; do count=\$((count + 1)); done
+[ \$count -ne "\$MOMENT" ] || sh change
+exec "\${0##*/}" "\$@"
+END
+chmod +x tools/tool
+for tool in cat cp curl dd head sha256sum stat tail tee wc; do ln -s tool tools/$tool; done
+for script in "$flash_script" "$publish_script"; do
+  printf '#!/bin/sh\nPATH=%s/tools:$PATH exec "%s" "$@"\n' "$PWD" "$script" > "${script##*/}"
+  chmod +x "${script##*/}"
+done
+flash_script=./flash.sh publish_script=./publish.sh
+
+# Has the command $3 turn the bytes $1 into $2, at each moment of both commands.
+try_each_moment() {
+  echo "at any moment: $3, from $1 to $2"
+  printf "$1" > old
+  printf "$2" > new
+  list_builds
+  echo "$3" > change
+  for command in try_publish try_flash; do
+    export MOMENT=0 CHUNK_SIZE=4
+    while [ $MOMENT -eq 0 ] || [ -e started/$MOMENT ]; do
+      MOMENT=$((MOMENT + 1)) runs=$((runs + 1))
+      rm -rf started
+      mkdir started
+      cp old fw
+      cp new next
+      $command run-$runs 1.0.0
+    done
+    [ $status -eq 0 ]  # This last run ended before its moment came.
+  done
+}
+
+try_each_moment abcdef 0123456789 'mv next fw'
+try_each_moment abcdef 012 'mv next fw'
+try_each_moment abcdef 012345 'mv next fw'
+try_each_moment abcdef abcdef 'rm fw'
+try_each_moment abcdef abcdefghij 'printf ghij >> fw'
+try_each_moment abcdef abc 'truncate --size 3 fw'
