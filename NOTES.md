@@ -34,6 +34,8 @@ None.
     off. It then begins with just that one's image, chunks and bytes.
 18. A continued flash is verified only if all of its bytes, from before and after each detach, have
     arrived and together match its checksum. Until then, its device stays on its last verified image.
+19. publish.sh succeeds only if the tracker has published its release. The size and the checksum
+    that it or flash.sh declares are always of the same bytes.
 
 ## Other rules
 - An image's bytes aren't kept. They're hashed as they arrive.
@@ -75,8 +77,9 @@ None.
   flash that was cut off can't be continued.
 - flash.sh resumes a flash even if another run is still sending it. Whichever run loses the race
   for a chunk exits with 1, and the other goes on.
-- flash.sh's image is its file as it was at the start. If the bytes still to be sent are changed
-  during the run, the image isn't verified, and it exits with 1.
+- flash.sh's image is its file as it was at the start. If the bytes still to be sent are changed in
+  place during the run, the image isn't verified, and it exits with 1. On Linux, it goes on with its
+  own build if the file is removed or another is renamed over it. Elsewhere that fails too.
 - A repeat gets its first reply as it was sent, so a reply from before there was a `last_chunk`
   lacks that field.
 - A rollback of a device's first flash leaves it with no firmware.

@@ -10,12 +10,20 @@ fail_as_not_tracker() {
   fail "$(printf '%s\n' "$address" | sed -E 's|^([^/]*//)?[^/]*@|\1|') didn't answer as the tracker: $1"
 }
 
-# Sets `size` and `sha256` to those of the file $2, and `image` to its JSON as the version $1. That's
-# written just as the tracker writes it, which drops a version's leading zeros, as in 2027.01.07.
+# Prints the checksum of its input, and then the size. A file can change between two reads, so one
+# read goes to both tools. If it breaks off, this prints "failed" first.
+measure() {
+  { { tee /dev/fd/5 || echo failed >&4; } | sha256sum >&4; } 5>&1 | wc -c
+} 4>&1
+
+# Opens the file $2 as descriptor 3, and sets `size` to its size and `image` to its JSON as the version
+# $1. That's written as the tracker writes it, which drops leading zeros, as in 2027.01.07.
 read_image() {
   [ -f "$2" ] || fail "$2 isn't a regular file"
-  size=$(wc -c < "$2")
-  sha256=$(sha256sum < "$2" | cut -d ' ' -f 1)
+  command exec 3< "$2" || exit 1
+  measured=$(measure <&3)
+  sha256=${measured%% *} size=${measured##*[!0-9]}
+  [ ${#sha256} -eq 64 ] || fail "$2 couldn't be read"
   image=$(printf '{"version":"%s","size":%d,"sha256":"%s"}' \
     "$(printf '%s\n' "$1" | sed -E 's/(^|\.)0+([0-9])/\1\2/g')" "$size" "$sha256")
 }

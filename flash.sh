@@ -14,6 +14,9 @@ field() { echo "$flash" | sed "s/.*\"$1\":\"\{0,1\}\([^\",}]*\).*/\1/"; }
 
 read_image "$version" "$file"
 
+# On Linux, this still names the build that was read once another has been renamed over it.
+[ ! -e /proc/self/fd/3 ] || file=/proc/self/fd/3
+
 # This matches what follows the number in a flash of this image.
 own_flash=',"image":'$image',"chunks":*,"received":*,"outcome":*}'
 

@@ -51,6 +51,21 @@ wait $renamer
 has releases '"target":"1.0.'
 shows '' '"status":"idle","image":{'
 
+echo "a flash that has started gets no bytes of the next build"
+printf abcdef > fw
+printf 0123456789 > next
+echo '[ ! -e next ] || mv next fw' > before_chunk
+register valve-1 other
+CHUNK_SIZE=2 run 0 valve-1 1.0.0 fw
+rm before_chunk
+
+echo "a file that can't be read to its end isn't taken for a shorter build"
+mkdir broken
+printf '#!/bin/sh\nhead -c 3 | %s "$@"\nexit 1\n' "$(command -v tee)" > broken/tee
+chmod +x broken/tee
+(PATH=$PWD/broken:$PATH publish 1 broken 1.0.0 fw)
+has errors "fw couldn't be read"
+
 # Each of these tools is counted as it starts, and the script `change` runs just before number $MOMENT.
 # So the file changes at every point of a command in turn, whichever way that reads it.
 mkdir tools
