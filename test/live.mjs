@@ -1,9 +1,10 @@
 // Tests that an open page follows its devices. live.sh starts the server, and runs this.
 import assert from "node:assert/strict";
 import { createHash } from "node:crypto";
+import { get } from "node:http";
 import { setTimeout as sleep } from "node:timers/promises";
 import { open } from "./browser.mjs";
-import { call, server, until } from "./helpers.mjs";
+import { api, call, serve, server, until } from "./helpers.mjs";
 
 // Registers a device, and starts a flash of "abcd" that takes a byte at a time.
 async function startFlash(id) {
@@ -154,3 +155,56 @@ await test("a hidden tab gives up its stream, and catches up", "/devices/hidden"
   tab.setHidden(false);
   await until(() => tab.shows("1 of 4 bytes"));
 });
+
+// This proxy passes a reply's headers on at once, and its body in blocks of 4 KB or at its end.
+let blockSize = 4096;
+const proxy = await serve((request, response) => {
+  const upstream = get(server + request.url, (reply) => {
+    response.writeHead(reply.statusCode, reply.headers).flushHeaders();
+    const held = [];
+    reply.on("data", (data) => {
+      held.push(data);
+      if (Buffer.concat(held).length >= blockSize) response.write(Buffer.concat(held.splice(0)));
+    });
+    reply.on("end", () => response.end(Buffer.concat(held)));
+  });
+  upstream.on("error", () => response.destroy());
+  response.on("close", () => upstream.destroy());
+});
+
+console.log("behind a proxy that holds its stream back, a page warns until it has caught up");
+const sha256 = createHash("sha256").update("abcdef").digest("hex");
+const image = JSON.stringify({ version: "1.0.0", size: 6, sha256 });
+await call("POST", "", JSON.stringify({ id: "valve-1", model: "valve" }));
+await api("POST", "/models/valve/releases", image);
+await call("POST", "/valve-1/flashes", image);
+const paths = ["/devices/valve-1", "/", "/models/valve"];
+const held = await Promise.all(paths.map((path) => open(proxy + path)));
+const direct = await Promise.all(paths.map((path) => open(server + path)));
+await until(() => direct.every((tab) => tab.refreshCount > 0));
+await call("POST", "/valve-1/detach");
+
+const content = (tab) => tab.document.querySelector("main").innerHTML;
+const isOpen = (tab) => [...tab.streams].some((stream) => stream.readyState === 1);
+const fresh = await Promise.all(paths.map((path) => open(server + path)));
+for (const tab of fresh) tab.setHidden(true);
+const isCurrent = (tab, at) => content(tab) === content(fresh[at]);
+
+// Each new stream brings one refresh, which a good connection makes before the clock moves on.
+let counts = direct.map(() => 0);
+
+for (let seconds = 10; seconds <= 600; seconds += 10) {
+  await until(() => held.every(isOpen));
+  await until(() => direct.every((tab, at) => isCurrent(tab, at) && tab.refreshCount > counts[at]));
+  if (seconds % 30 === 0) counts = direct.map((tab) => tab.refreshCount);
+  for (const tab of [...held, ...direct]) tab.skip(10_000);
+  assert(!direct.some((tab) => tab.isWarning()), `a good connection has a notice at ${seconds} s`);
+  const isHonest = held.every((tab, at) => isCurrent(tab, at) || tab.isWarning());
+  assert(seconds < 70 || isHonest, `a page is out of date with no notice at ${seconds} s`);
+}
+
+await until(() => held.every(isOpen));
+blockSize = 0;
+for (const tab of held) tab.skip(30_000);
+await until(() => held.every((tab, at) => isCurrent(tab, at) && !tab.isWarning()));
+for (const tab of [...held, ...direct]) tab.setHidden(true);
