@@ -1,15 +1,13 @@
 // Just enough of a browser to run a page's own script against the real server. It finds elements in
 // the HTML that the server sent, so the page and its script have to agree on their names.
 import assert from "node:assert/strict";
-import { setTimeout as sleep } from "node:timers/promises";
 import vm from "node:vm";
 import { parse } from "./dom.mjs";
 
 const speedUp = 20; // for the page's timers
-const longTimer = 5000; // A timer of this many ms waits for `skip`, so it can't go off by chance.
 
 // As in the HTML standard, this reconnects after a broken connection, and not after a refusal.
-const eventSourceFor = (tab) =>
+const eventSourceFor = (tab, clock) =>
   class EventSource extends EventTarget {
     static CONNECTING = 0;
     static OPEN = 1;
@@ -48,7 +46,7 @@ const eventSourceFor = (tab) =>
         if (this.readyState === EventSource.CLOSED) return;
         this.readyState = EventSource.CONNECTING;
         this.dispatchEvent(new Event("error"));
-        await sleep(3000 / speedUp);
+        await new Promise((resolve) => clock.setTimeout(resolve, 3000));
       }
     }
 
@@ -72,7 +70,8 @@ function allowsOwnSite(response, directive) {
   return (find(directive) ?? find("default-src"))?.includes("'self'") ?? true;
 }
 
-function makeClock() {
+// A timer of `longTimer` ms or more waits for `skip`, so it can't go off by chance.
+export function makeClock(longTimer) {
   const waiting = new Set();
   return {
     setTimeout(action, ms) {
@@ -92,15 +91,14 @@ function makeClock() {
 }
 
 // Returns a tab. To delay or fail its requests, replace its `network`.
-export async function open(address) {
+export async function open(address, network = fetch, clock = makeClock(5000)) {
   const response = await fetch(address);
   assert(allowsOwnSite(response, "script-src") && allowsOwnSite(response, "connect-src"));
   const html = await response.text();
   const document = parse(html, address);
-  const clock = makeClock();
   const tab = {
     document,
-    network: fetch,
+    network,
     skip: clock.skip,
     streams: new Set(),
     eventCount: 0,
@@ -123,7 +121,7 @@ export async function open(address) {
     setTimeout: clock.setTimeout,
     clearTimeout: clock.clearTimeout,
     AbortController,
-    EventSource: eventSourceFor(tab),
+    EventSource: eventSourceFor(tab, clock),
     DOMParser: class {
       parseFromString = (text) => (tab.refreshCount++, parse(text, address));
     },

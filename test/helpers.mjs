@@ -1,5 +1,6 @@
 // What the tests in JavaScript share.
 import assert from "node:assert/strict";
+import { createHash } from "node:crypto";
 import { once } from "node:events";
 import { createServer } from "node:http";
 import { setTimeout as sleep } from "node:timers/promises";
@@ -28,4 +29,12 @@ export async function serve(handler) {
   const other = createServer(handler).listen(0, "127.0.0.1").unref();
   await once(other, "listening");
   return `http://127.0.0.1:${other.address().port}`;
+}
+
+// Returns a function that draws one of its arguments, in the same order on every run.
+export function drawer(seed) {
+  return (...choices) => {
+    seed = createHash("sha256").update(`${seed}`).digest().readUInt32BE();
+    return choices[seed % choices.length];
+  };
 }

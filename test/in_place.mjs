@@ -6,7 +6,7 @@ import { once } from "node:events";
 import { mkdtempSync } from "node:fs";
 import { open } from "./browser.mjs";
 import { parse } from "./dom.mjs";
-import { api, call, server, until } from "./helpers.mjs";
+import { api, call, drawer, server, until } from "./helpers.mjs";
 
 const file = "abcdefghij";
 const sha256 = createHash("sha256").update(file).digest("hex");
@@ -158,14 +158,6 @@ await test("all three pages follow a rollout and its withdrawal", async () => {
   await until(() => bus.shows("Withdrawn: newest is 1.9.0") && model.shows("Withdrawn at"));
   assert.equal(`${selection}`, sha256, "the checksum is no longer selected");
 });
-
-// Returns a function that draws one of its arguments, in the same order on every run.
-function drawer(seed) {
-  return (...choices) => {
-    seed = createHash("sha256").update(`${seed}`).digest().readUInt32BE();
-    return choices[seed % choices.length];
-  };
-}
 
 // Makes any change to a device. A new device's row may come before, among or after others.
 async function takeStep(draw, ids) {

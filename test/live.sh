@@ -8,3 +8,4 @@ server=$!
 trap 'kill $server 2> /dev/null || true' EXIT
 curl --silent --fail --retry 30 --retry-delay 1 --retry-connrefused "$URL/healthz" > /dev/null
 nodejs "$(dirname "$0")/live.mjs"
+nodejs "$(dirname "$0")/out_of_date.mjs"
