@@ -36,6 +36,8 @@ None.
     arrived and together match its checksum. Until then, its device stays on its last verified image.
 19. publish.sh succeeds only if the tracker has published its release. The size and the checksum
     that it or flash.sh declares are always of the same bytes.
+20. An open page is never out of date for much over a minute without saying so. With a good
+    connection it has no notice, however quiet the bus is.
 
 ## Other rules
 - An image's bytes aren't kept. They're hashed as they arrive.
@@ -90,5 +92,8 @@ None.
 - A page lists 50 flashes, newest first, or 200 devices by id, and links to the rest. A model's page
   lists all of its releases, and there's no limit on those. Times are UTC.
 - Every valid name has a model's page and a list of releases, even if no device has that model.
-- A page that has lost touch with the server says so within about a minute, and keeps trying.
+- A page that has lost touch with the server keeps trying, and has its notice until it has caught up.
+  Behind a proxy that holds its stream back, it has the notice and doesn't refresh.
+- A hidden tab doesn't follow changes. Once it's shown, it catches up or warns within 5 seconds, or 30
+  if it was already waiting to.
 - One address can have 100 live pages open. Any more say that they may be out of date.

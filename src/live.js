@@ -5,9 +5,12 @@ const offlineNotice = document.getElementById("offline");
 const pauseBetweenFetches = 200;
 const pauseAfterFailure = 2000;
 const longestSilence = 30_000; // A connection can die without closing, so no wait is longer.
+const longestWaitOnReturn = 5000; // A tab that was hidden may be long out of date already.
 
 let events = null;
+let workingStream = null; // `events`, once it has carried one. An open stream may be held back.
 let silenceTimer = null;
+let warningTimer = null;
 let isStale = false;
 let isRefreshing = false;
 
@@ -95,6 +98,13 @@ function updateText(node, text) {
   node.deleteData(at, node.data.length - at);
 }
 
+// Only a fetch that had a working stream from its start to its end shows that nothing was missed.
+function noteCaughtUp() {
+  clearTimeout(warningTimer);
+  warningTimer = null;
+  offlineNotice.hidden = true;
+}
+
 // Fetches go one at a time, so that a slow reply can't replace a newer one.
 async function refresh() {
   isStale = true;
@@ -103,8 +113,9 @@ async function refresh() {
   while (isStale) {
     isStale = false;
     try {
+      const stream = workingStream;
       update(document.querySelector("main"), await fetchMain());
-      offlineNotice.hidden = events?.readyState === EventSource.OPEN;
+      if (stream && stream === workingStream) noteCaughtUp();
       await sleep(pauseBetweenFetches);
     } catch {
       isStale = true;
@@ -119,28 +130,32 @@ async function refresh() {
 // replaces either.
 function restartSilenceTimer() {
   clearTimeout(silenceTimer);
-  silenceTimer = setTimeout(() => {
-    if (events.readyState !== EventSource.OPEN) offlineNotice.hidden = false;
-    listen();
-  }, longestSilence);
+  silenceTimer = setTimeout(listen, longestSilence);
 }
 
 // A browser allows about six connections to a server, so a hidden tab gives its own up. Each new
-// stream begins with an event, which catches up on whatever was missed.
-function listen() {
+// stream begins with an event, which catches up on whatever was missed. The page warns if that takes
+// over `longestWait`, and opening yet another stream doesn't put the warning off.
+function listen(longestWait = longestSilence) {
   events?.close();
+  workingStream = null;
   clearTimeout(silenceTimer);
   if (document.hidden) return;
+  warningTimer ??= setTimeout(() => (offlineNotice.hidden = false), longestWait);
   events = new EventSource(eventsUrl);
   restartSilenceTimer();
-  events.addEventListener("changed", restartSilenceTimer);
-  events.addEventListener("changed", refresh);
+  events.addEventListener("changed", () => {
+    workingStream = events;
+    restartSilenceTimer();
+    refresh();
+  });
   events.addEventListener("error", () => {
+    workingStream = null;
     offlineNotice.hidden = false;
     // The browser reconnects by itself, unless the server answered with an error.
     if (events.readyState === EventSource.CLOSED) setTimeout(listen, pauseAfterFailure);
   });
 }
 
-document.addEventListener("visibilitychange", listen);
+document.addEventListener("visibilitychange", () => listen(longestWaitOnReturn));
 listen();
