@@ -8,7 +8,8 @@ const longestSilence = 30_000; // A connection can die without closing, so no wa
 const longestWaitOnReturn = 5000; // A tab that was hidden may be long out of date already.
 
 let events = null;
-let workingStream = null; // `events`, once it has carried one. An open stream may be held back.
+let isStreamWorking = false; // An open stream may be held back, so this waits for an event.
+let mayHaveMissed = true; // False if the stream has worked ever since the latest fetch began.
 let silenceTimer = null;
 let warningTimer = null;
 let isStale = false;
@@ -98,7 +99,11 @@ function updateText(node, text) {
   node.deleteData(at, node.data.length - at);
 }
 
-// Only a fetch that had a working stream from its start to its end shows that nothing was missed.
+function noteStreamLost() {
+  isStreamWorking = false;
+  mayHaveMissed = true;
+}
+
 function noteCaughtUp() {
   clearTimeout(warningTimer);
   warningTimer = null;
@@ -112,10 +117,10 @@ async function refresh() {
   isRefreshing = true;
   while (isStale) {
     isStale = false;
+    mayHaveMissed = !isStreamWorking;
     try {
-      const stream = workingStream;
       update(document.querySelector("main"), await fetchMain());
-      if (stream && stream === workingStream) noteCaughtUp();
+      if (!mayHaveMissed) noteCaughtUp();
       await sleep(pauseBetweenFetches);
     } catch {
       isStale = true;
@@ -138,19 +143,19 @@ function restartSilenceTimer() {
 // over `longestWait`, and opening yet another stream doesn't put the warning off.
 function listen(longestWait = longestSilence) {
   events?.close();
-  workingStream = null;
+  noteStreamLost();
   clearTimeout(silenceTimer);
   if (document.hidden) return;
   warningTimer ??= setTimeout(() => (offlineNotice.hidden = false), longestWait);
   events = new EventSource(eventsUrl);
   restartSilenceTimer();
   events.addEventListener("changed", () => {
-    workingStream = events;
+    isStreamWorking = true;
     restartSilenceTimer();
     refresh();
   });
   events.addEventListener("error", () => {
-    workingStream = null;
+    noteStreamLost();
     offlineNotice.hidden = false;
     // The browser reconnects by itself, unless the server answered with an error.
     if (events.readyState === EventSource.CLOSED) setTimeout(listen, pauseAfterFailure);

@@ -63,6 +63,10 @@ async function simulate() {
   return [tab, world];
 }
 
+async function wait(world, seconds) {
+  for (let left = seconds; left > 0; left--) await world.tick();
+}
+
 // Runs for ten minutes, with a bus that's busy or quiet and a reader who stays or only glances at
 // the tab. After each second, `check` gets how long it's been since the reader last came back.
 async function live(tab, world, draw, check) {
@@ -95,7 +99,7 @@ for (let seed = 0; seed < 150; seed++) {
 
   world.link = goodLink;
   if (tab.document.hidden) tab.setHidden(false);
-  for (let left = 70; left > 0; left--) await world.tick();
+  await wait(world, 70);
   assert(world.secondsOutOfDate() === 0 && !tab.isWarning(), `seed ${seed}: it never caught up`);
 }
 
@@ -106,4 +110,35 @@ for (let seed = 0; seed < 30; seed++) {
     assert(!tab.isWarning(), `seed ${seed}: it has the notice`);
     assert(tab.document.hidden || world.secondsOutOfDate() <= 1, `seed ${seed}: it fell behind`);
   });
+}
+
+console.log("a reader who only ever glances at a page is warned too");
+{
+  const [tab, world] = await simulate();
+  await wait(world, 1);
+  world.link = { ...goodLink, events: Infinity };
+  world.change();
+  for (let glance = 0; glance < 20; glance++) {
+    tab.setHidden(true);
+    await wait(world, 2);
+    tab.setHidden(false);
+    await wait(world, 2);
+  }
+  assert(tab.isWarning());
+}
+
+console.log("a slow fetch from before a break in the stream doesn't take the notice away");
+for (const events of [0, Infinity]) {
+  const [tab, world] = await simulate();
+  await wait(world, 2);
+  world.link = { ...goodLink, page: 20 };
+  world.change();
+  await wait(world, 1);
+  world.link = { ...world.link, events };
+  for (const stream of tab.streams) stream.cut();
+  world.change();
+  for (let left = 60; left > 0; left--) {
+    await world.tick();
+    assert(tab.isWarning() || world.secondsOutOfDate() === 0, `it has no notice at ${world.now} s`);
+  }
 }
