@@ -39,6 +39,14 @@ in the middle of another image, it changes nothing, and prints a command that wo
 A flash never times out, so to spot an abandoned one, look at the time of its last chunk on either
 page.
 
+flash.sh and publish.sh call the tracker at `URL`, which is http://127.0.0.1:8080 unless you set it.
+They follow no redirect, and exit with 1 if anything else answers there, such as a sign-in page.
+Both need client.sh beside them, and take only a regular file.
+
+**They can't tell a file that's still being written from a finished one,** and would publish or flash
+just the part that's there. So write a build under another name, and rename it when it's done. That's
+safe at any moment, since each command takes its size and its checksum from one read of the file.
+
 ## Releases
 
 Publish a file for a model, and follow its rollout at http://127.0.0.1:8080/models/valve. If it turns
@@ -91,7 +99,8 @@ A flash's `last_chunk` is the time when its latest chunk was accepted. It's null
 takes a chunk itself, even if it continues another.
 
 A write that's repeated within a day, with the same `Idempotency-Key` header, gets its first reply
-again. It runs again if it was refused, or if it was a detach made while the store was full.
+again. It runs again if it was refused, or if it was a detach made while the store was full. A repeat
+from another address changes nothing, and gets 409 `unsure`.
 
 ## Memory, and a full store
 
@@ -193,13 +202,19 @@ names, images and chunks.
 - That flash.sh resumes a flash of its own image, even a continued one, leaves any other alone, and
   succeeds only if its image is verified.
 - That publish.sh publishes its file's image, and fails if that's refused.
+- That both declare the size and checksum of one build, whenever their file is replaced, and change
+  nothing if it isn't a regular file.
+- That both work at an address that ends in a slash, and fail and say so if an answer isn't the
+  tracker's. They go by its status and its contents, so an exact imitation would pass.
 - That data from before there was a `last_chunk`, from before releases, or from before flashes could
   be continued, opens.
 - That an open page refreshes as its devices and their releases change, and catches up after a slow
   reply, an outage, a connection that goes silent or being hidden.
+- That a page is never out of date for much over a minute without saying so, even behind a proxy that
+  holds its stream back, and that one with a good connection has no notice.
 - That a refresh leaves a page as a fresh load would be, and keeps each link and word that didn't
   change, with its focus and its selection.
 
-For those last two, test/live.sh and test/in_place.sh run the page's script against the real server,
-with a stand-in for the browser. They're skipped if `nodejs` isn't installed. Nothing tests the
-pages in a real browser.
+For those last three, test/live.sh and test/in_place.sh run the page's script with a stand-in for the
+browser, against the real server and over a simulated connection. They and test/impostor.sh are
+skipped if `nodejs` isn't installed. Nothing tests the pages in a real browser.
