@@ -7,7 +7,7 @@ fn half_flashed() -> Device {
   var device = Device("valve")
   device.start_flash(image_of("old"), now)
   _ = device.receive(1, Chunk { number: 0, offset: 0, bytes: "old" }, now)
-  device.start_flash(image_of("abcd", 2), now)
+  device.start_flash(image_of("abcd", "2.0.0"), now)
   _ = device.receive(2, Chunk { number: 0, offset: 0, bytes: "ab" }, now)
   device
 }
@@ -18,7 +18,7 @@ test "the image changes with the last chunk, and no sooner" {
   var device = half_flashed()
   expect device.image == image_of("old")
   expect device.receive(2, second_half(), now)?.outcome == :verified
-  expect device.image == image_of("abcd", 2) and device.activity is :idle
+  expect device.image == image_of("abcd", "2.0.0") and device.activity is :idle
 }
 
 test "a wrong checksum rolls back" {

@@ -2,10 +2,10 @@
 import sha256
 import ./image { Checksum, Image, Version }
 
-// An honest description of `bytes`, as version `major`.0.0.
-pub fn image_of(bytes: [u8], major: u32 = 1) -> Image {
+// An honest description of `bytes`.
+pub fn image_of(bytes: [u8], version: Str = "1.0.0") -> Image {
   Image {
-    version: Version { major, minor: 0, patch: 0 },
+    version: Version.read(version) else panic("not a version"),
     size: bytes.size,
     sha256: Checksum { bytes: sha256.sha256(bytes) },
   }

@@ -26,26 +26,60 @@ fn post_with_key(id: Str, action: Str, key: Str) -> Reply {
   anonymous().with_header("idempotency-key", key).post("/api/devices/{id}/{action}", "")
 }
 
-fn start_flash(id: Str, bytes: [u8], major: u32) -> Reply {
-  anonymous().post("/api/devices/{id}/flashes", json.encode(image_of(bytes, major)))
+fn start_flash(id: Str, image: Image) -> Reply {
+  anonymous().post("/api/devices/{id}/flashes", json.encode(image))
 }
+
+fn show_flash(id: Str, flash: Int) -> Reply { anonymous().get("/api/devices/{id}/flashes/{flash}") }
+
+fn continue_flash(id: Str, flash: Int) -> Reply { post(id, "flashes/{flash}/continue") }
 
 fn send_chunk(id: Str, flash: Int, number: Int, offset: Int, bytes: [u8]) -> Reply {
   path = "/api/devices/{id}/flashes/{flash}/chunks/{number}?offset={offset}"
   anonymous().call_with_bytes("PUT", path, bytes)
 }
 
-fn install(id: Str, major: u32) {
-  flash = start_flash(id, "firmware", major).int_at("number")
-  expect send_chunk(id, flash, 0, 0, "firmware").text_at("outcome") == "verified"
+// Starts a flash of this file, and sends its first `count` bytes.
+fn begin(id: Str, file: Str, version: Str, count: Int) {
+  flash = start_flash(id, image_of(file, version)).int_at("number")
+  if count > 0 {
+    expect send_chunk(id, flash, 0, 0, file[..count]).status() == 200
+  }
 }
 
-// Leaves v1 on version 1, with the first half of "abcd" sent as flash 2, of version 2.
+// Sends the rest of this file to the flash in progress, which has to verify. Returns its number.
+fn finish(id: Str, file: Str) -> Int {
+  shown = device(id)
+  (flash, offset) = (shown.int_at("flash.number"), shown.int_at("flash.received"))
+  reply = send_chunk(id, flash, shown.int_at("flash.chunks"), offset, file[offset..])
+  expect reply.text_at("outcome") == "verified"
+  flash
+}
+
+fn install(id: Str, file: Str, version: Str) {
+  begin(id, file, version, 0)
+  _ = finish(id, file)
+}
+
+fn is_on(id: Str, file: Str, version: Str) -> Bool {
+  device(id).json_at("image") == json.encode(image_of(file, version))
+}
+
+// Leaves v1 on "firmware" as 1.0.0, with the first half of "abcd" sent as flash 2, of 2.0.0.
 fn half_flash() {
   _ = register("v1")
-  install("v1", 1)
-  expect start_flash("v1", "abcd", 2).status() == 201
+  install("v1", "firmware", "1.0.0")
+  expect start_flash("v1", image_of("abcd", "2.0.0")).status() == 201
   expect send_chunk("v1", 2, 0, 0, "ab").json_at("outcome") == "null"
+}
+
+// These are two of the ways in which `half_flash` can end.
+fn is_updated() -> Bool {
+  show_flash("v1", 2).text_at("outcome") == "verified" and is_on("v1", "abcd", "2.0.0")
+}
+
+fn is_rolled_back_by_detach() -> Bool {
+  show_flash("v1", 2).text_at("outcome") == "detached" and is_on("v1", "firmware", "1.0.0")
 }
 
 fn is_refused(reply: Reply, code: Str) -> Bool {
@@ -78,7 +112,7 @@ test "a flash goes on after a crash, and its last chunk installs the image" {
     expect device("v1").text_at("image.version") == "1.0.0"
     expect device("v1").int_at("flash.received") == 2
     expect send_chunk("v1", 2, 1, 2, "cd").text_at("outcome") == "verified"
-    expect device("v1").json_at("image") == json.encode(image_of("abcd", 2))
+    expect device("v1").json_at("image") == json.encode(image_of("abcd", "2.0.0"))
     expect device("v1").text_at("status") == "idle"
   })
 }
@@ -94,8 +128,8 @@ test "a detach, a cancel and a wrong checksum each roll back" {
     }
 
     expect reply.status() == 200
-    expect device("v1").json_at("image") == json.encode(image_of("firmware", 1))
-    expect anonymous().get("/api/devices/v1/flashes/2").text_at("outcome") == outcome
+    expect device("v1").json_at("image") == json.encode(image_of("firmware", "1.0.0"))
+    expect show_flash("v1", 2).text_at("outcome") == outcome
     expect post("v1", "attach").text_at("status") == "idle"
     expect is_refused(send_chunk("v1", 2, 1, 2, "cd"), "not_in_progress")
   })
@@ -108,12 +142,12 @@ test "a refusal says why" {
     expect is_refused(repeated, "out_of_order") and repeated.contains("number 1, at offset 2")
     expect is_refused(send_chunk("v1", 2, 1, 2, "cde"), "past_end")
     expect send_chunk("v1", 2, 1, 2, "").text_at("error") == "empty_chunk"
-    expect is_refused(start_flash("v1", "abcd", 3), "already_flashing")
+    expect is_refused(start_flash("v1", image_of("abcd", "3.0.0")), "already_flashing")
     expect is_refused(post("v1", "flashes/1/cancel"), "not_in_progress")
     expect post("v2", "detach").status() == 404
-    expect anonymous().get("/api/devices/v1/flashes/3").status() == 404
+    expect show_flash("v1", 3).status() == 404
     _ = post("v1", "detach")
-    expect is_refused(start_flash("v1", "abcd", 3), "detached")
+    expect is_refused(start_flash("v1", image_of("abcd", "3.0.0")), "detached")
   })
 }
 
@@ -137,7 +171,10 @@ test "an image needs a version, a size of at least 1 and a checksum" {
 test "of several flashes that start at once, one does" {
   with_server(() => {
     _ = register("v1")
-    replies = simulate(only: [], () => tasks.map_index(3, _ => start_flash("v1", "abcd", 1)))
+    replies = simulate(
+      only: [],
+      () => tasks.map_index(3, _ => start_flash("v1", image_of("abcd", "1.0.0"))),
+    )
     expect replies.count(reply => reply.status() == 201) == 1
     expect replies.count(reply => is_refused(reply, "already_flashing")) == 2
   })
@@ -157,21 +194,16 @@ fn race_with_detach() -> (Reply, Reply) {
   tasks.all(() => send_chunk("v1", 2, 1, 2, "cd"), () => post("v1", "detach"))
 }
 
-fn outcome_and_version() -> (Text, Text) {
-  outcome = anonymous().get("/api/devices/v1/flashes/2").text_at("outcome")
-  (outcome, device("v1").text_at("image.version"))
-}
-
 test "a detach that races the last chunk leaves one whole image or the other" {
   with_server(() => {
     half_flash()
     (chunk, detach) = simulate(only: [], () => race_with_detach())
     expect detach.text_at("status") == "detached"
     if chunk.status() == 200 {
-      expect outcome_and_version() == ("verified", "2.0.0")
+      expect is_updated()
     } else {
       expect is_refused(chunk, "not_in_progress")
-      expect outcome_and_version() == ("detached", "1.0.0")
+      expect is_rolled_back_by_detach()
     }
   })
 }
@@ -182,10 +214,10 @@ test "whatever fails, what was acknowledged is kept and the image matches the hi
     half_flash()
     (chunk, detach) = simulate(() => race_with_detach())
     if detach.end is :status(200) { expect device("v1").text_at("status") == "detached" }
-    if chunk.end is :status(200) { expect outcome_and_version() == ("verified", "2.0.0") }
+    if chunk.end is :status(200) { expect is_updated() }
 
     expect post("v1", "detach").status() == 200
-    expect outcome_and_version() is ("verified", "2.0.0") | ("detached", "1.0.0")
+    expect is_updated() or is_rolled_back_by_detach()
   })
 }
 
@@ -215,7 +247,7 @@ test "a detach is recorded on a full disk, which has no room for a cancel" {
     power_loss()
     start([])
     expect device("v1").text_at("status") == "detached"
-    expect outcome_and_version() == ("detached", "1.0.0")
+    expect is_rolled_back_by_detach()
   })
 }
 
@@ -241,7 +273,7 @@ test "repeated detaches with new keys leave a full disk's reserve for a real one
     fill_disk()
     for key in 0..6000 { _ = post_with_key("gone", "detach", "k{key}") }
     expect post("v1", "detach").status() == 200
-    expect outcome_and_version() == ("detached", "1.0.0")
+    expect is_rolled_back_by_detach()
   })
 }
 
@@ -258,7 +290,7 @@ fn library_rows() -> List<StoredRow> {
 test "a full disk's reserve is spent only on devices that become detached" (calls: List<Call>) {
   with_server(() => {
     for target in Target.all { _ = register(target.name) }
-    _ = start_flash("flashing", "abcd", 1)
+    _ = start_flash("flashing", image_of("abcd", "1.0.0"))
     _ = post("detached", "detach")
     fill_disk()
     for index, call in calls {
@@ -282,7 +314,7 @@ test "a late copy of a detach gets its first reply, even once the disk is full" 
     _ = register("v1")
     first = post_with_key("v1", "detach", "k")
     _ = post("v1", "attach")
-    _ = start_flash("v1", "abcd", 1)
+    _ = start_flash("v1", image_of("abcd", "1.0.0"))
     if each(false, true) { fill_disk() }
     expect post_with_key("v1", "detach", "k").body == first.body
     expect device("v1").text_at("status") == "flashing"
@@ -301,7 +333,7 @@ test "a detach that can't be saved at all is refused, and works once there's roo
     if is_disk { set_disk_fault(:ok) } else { runtime.simulate_memory_shortage(false) }
     wait(10s)
     expect post("v1", "detach").status() == 200
-    expect outcome_and_version() == ("detached", "1.0.0")
+    expect is_rolled_back_by_detach()
   })
 }
 
@@ -402,7 +434,7 @@ fn Model.take_step(edit self, step: Step) {
   match step {
     :begin => {
       may_start = @is_attached and @chunks is none
-      status = start_flash("v1", firmware, u32(@flash_number())).status()
+      status = start_flash("v1", image_of(firmware, "{@flash_number()}.0.0")).status()
       expect status == if may_start { 201 } else { 409 }
       if may_start {
         @chunks = List<Text>()
@@ -439,7 +471,7 @@ fn Model.take_step(edit self, step: Step) {
 // Expects the flash whose fields begin with `prefix` to have this number, version and chunks.
 fn expect_flash(reply: Reply, prefix: Str, number: Int, version: Int, chunks: [Text]) {
   expect reply.int_at("{prefix}number") == number
-  expect reply.json_at("{prefix}image") == json.encode(image_of(firmware, u32(version)))
+  expect reply.json_at("{prefix}image") == json.encode(image_of(firmware, "{version}.0.0"))
   expect reply.int_at("{prefix}chunks") == chunks.size
   expect reply.int_at("{prefix}received") == chunks.join("").size
 }
@@ -448,7 +480,7 @@ fn Model.expect_server_agrees(self) {
   shown = device("v1")
   expect shown.text_at("id") == "v1" and shown.text_at("model") == "valve"
   expect shown.json_at("image")
-    == if @installed is some(n) { json.encode(image_of(firmware, u32(n))) } else { "null" }
+    == if @installed is some(n) { json.encode(image_of(firmware, "{n}.0.0")) } else { "null" }
   if @chunks is some(chunks) {
     expect shown.text_at("status") == "flashing"
     expect_flash(shown, "flash.", @flash_number(), @version, chunks)
@@ -458,7 +490,7 @@ fn Model.expect_server_agrees(self) {
   }
 
   for index, entry in @history {
-    ended = anonymous().get("/api/devices/v1/flashes/{index + 1}")
+    ended = show_flash("v1", index + 1)
     expect ended.text_at("outcome") == entry.outcome
     expect_flash(ended, "", index + 1, entry.version, entry.chunks)
   }
@@ -472,8 +504,8 @@ test "the server agrees with a plain model" (steps: List<Step>) {
 
     // This one is on the same flash number as v1 will be, and nothing may happen to it.
     _ = register("v10")
-    install("v10", 7)
-    _ = start_flash("v10", firmware, 8)
+    install("v10", "firmware", "7.0.0")
+    _ = start_flash("v10", image_of(firmware, "8.0.0"))
     bystander = copy device("v10").body
 
     // Start in the middle of a second flash, so that even a short run has something to roll back.
@@ -530,7 +562,7 @@ test "the API and the page say when a flash started, and when and how it ended" 
     }
 
     move_clock(1h)
-    flash = anonymous().get("/api/devices/v1/flashes/2")
+    flash = show_flash("v1", 2)
     expect flash.text_at("started").starts_with("2027-03-01T09:00:00.")
     expect flash.text_at("ended").starts_with("2027-03-01T10:30:00.")
 
@@ -542,7 +574,7 @@ test "the API and the page say when a flash started, and when and how it ended" 
 
 // The `last_chunk` of v1's first flash, as JSON, which each route that shows it has to agree on.
 fn last_chunk() -> Text {
-  time = anonymous().get("/api/devices/v1/flashes/1").json_at("last_chunk")
+  time = show_flash("v1", 1).json_at("last_chunk")
   if device("v1").text_at("status") == "flashing" {
     expect device("v1").json_at("flash.last_chunk") == time
     expect anonymous().get("/api/devices").json_at("devices.0.device.flash.last_chunk") == time
@@ -554,7 +586,7 @@ fn last_chunk() -> Text {
 test "last_chunk is the time of the latest chunk that was accepted, and nothing else moves it" {
   with_server(() => {
     _ = register("v1")
-    expect start_flash("v1", "abcdefghij", 1).json_at("last_chunk") == "null"
+    expect start_flash("v1", image_of("abcdefghij", "1.0.0")).json_at("last_chunk") == "null"
     expect last_chunk() == "null"
 
     move_clock(1h)
@@ -582,7 +614,7 @@ test "last_chunk is the time of the latest chunk that was accepted, and nothing 
 
     expect last_chunk() == time
     _ = post("v1", "attach")
-    expect start_flash("v1", "abcdefghij", 1).json_at("last_chunk") == "null"
+    expect start_flash("v1", image_of("abcdefghij", "1.0.0")).json_at("last_chunk") == "null"
   })
 }
 
@@ -593,14 +625,14 @@ test "each chunk moves last_chunk, even one that ends its flash" {
     time = send_chunk("v1", 2, 1, 2, each("c", "cd", "cx").bytes).text_at("last_chunk")
     expect time.starts_with("2027-03-01T10:30:00.")
     move_clock(1h)
-    expect anonymous().get("/api/devices/v1/flashes/2").text_at("last_chunk") == time
+    expect show_flash("v1", 2).text_at("last_chunk") == time
   })
 }
 
 test "both pages show the time of a flash's latest chunk, while it has one and is in progress" {
   with_server(() => {
     _ = register("v1")
-    _ = start_flash("v1", "abcd", 1)
+    _ = start_flash("v1", image_of("abcd", "1.0.0"))
     expect page("/").contains("<td>Flashing 1.0.0: 0%</td>")
     expect page("/devices/v1").contains("<p>0%: 0 of 4 bytes, in 0 chunks</p>")
 
@@ -623,7 +655,7 @@ test "a first flash that's rolled back never shows as the device's image" {
   with_server(() => {
     _ = register("v1")
     expect page("/devices/v1").contains("No updates or rollbacks yet.")
-    _ = start_flash("v1", "abcd", 1)
+    _ = start_flash("v1", image_of("abcd", "1.0.0"))
     _ = send_chunk("v1", 1, 0, 0, "abc")
     expect page("/devices/v1").contains("No image has been verified")
 
@@ -642,8 +674,8 @@ fn link(html: Str, label: Str) -> Text {
 test "a long history comes in pages, newest first, without another device's" {
   with_server(() => {
     for id in ["v1", "v10"] { _ = register(id) }
-    install("v10", 99)
-    for major in 1..=51 { install("v1", u32(major)) }
+    install("v10", "firmware", "99.0.0")
+    for major in 1..=51 { install("v1", "firmware", "{major}.0.0") }
     first = page("/devices/v1")
     expect first.count("Updated from") == 50 and first.contains("Updated from 50.0.0")
     second = page(link(first, "Older flashes"))
@@ -662,7 +694,7 @@ test "a device's page is told of each change to that device, and of no other" {
     expect is_told(live)
 
     _ = register("v2")
-    install("v2", 1)
+    install("v2", "firmware", "1.0.0")
     expect not is_told(live)
 
     _ = send_chunk("v1", 2, 1, 2, "c")
@@ -678,9 +710,9 @@ test "a device's page is told of each change to that device, and of no other" {
 
 test "the bus's list says which devices are old, until they catch up or the release is undone" {
   with_server(() => {
-    for (id, major) in [("v1", u32(1)), ("v2", 2)] {
+    for (id, version) in [("v1", "1.0.0"), ("v2", "2.0.0")] {
       _ = register(id)
-      install(id, major)
+      install(id, "firmware", version)
     }
 
     expect anonymous().get("/api/devices").int_at("devices.size") == 2
@@ -688,8 +720,8 @@ test "the bus's list says which devices are old, until they catch up or the rele
     expect behind.int_at("devices.size") == 1 and behind.text_at("devices.0.device.id") == "v1"
     expect behind.text_at("devices.0.newest") == "2.0.0"
 
-    (id, major) = each(("v1", u32(2)), ("v2", u32(1)))
-    install(id, major)
+    (id, version) = each(("v1", "2.0.0"), ("v2", "1.0.0"))
+    install(id, "firmware", version)
     expect anonymous().get("/api/devices?only_old=true").int_at("devices.size") == 0
   })
 }
@@ -703,7 +735,7 @@ test "the bus's page shows who is on old firmware, and is told of changes" {
     half_flash()
     _ = register("v2")
     _ = register("p1", "pump")
-    install("v2", 3)
+    install("v2", "firmware", "3.0.0")
     expect is_told(live)
 
     all = page("/")
@@ -720,7 +752,7 @@ test "the bus's page shows who is on old firmware, and is told of changes" {
 test "a large bus comes in pages, which keep their filter" {
   with_server(() => {
     for number in 100..303 { _ = register("v{number}") }
-    install("v302", 1)
+    install("v302", "firmware", "1.0.0")
     first = page("/?only_old=true")
     expect first.contains("202 of 203 devices") and first.count("/devices/") == 200
     second = page(link(first, "More devices"))
@@ -735,10 +767,6 @@ const file_a = "aaaa"
 const file_b = "bbbbbb"
 const file_x = "xxxxxx"
 
-fn image_as(file: Str, version: Str) -> Image {
-  Image { ..image_of(file), version: Version.read(version) else panic("not a version") }
-}
-
 // Starts the server with three valves and a pump, which have no firmware.
 fn with_bus(scenario: fn()) {
   with_server(() => {
@@ -749,7 +777,7 @@ fn with_bus(scenario: fn()) {
 }
 
 fn publish(model: Str, file: Str, version: Str) -> Reply {
-  anonymous().post("/api/models/{model}/releases", json.encode(image_as(file, version)))
+  anonymous().post("/api/models/{model}/releases", json.encode(image_of(file, version)))
 }
 
 fn publish_a_and_b() {
@@ -763,7 +791,7 @@ test "a model's releases are listed highest first, in whatever order they were p
   with_bus(() => {
     first = publish("valve", file_b, "1.10.0")
     expect first.status() == 201 and first.text_at("model") == "valve"
-    expect first.json_at("image") == json.encode(image_as(file_b, "1.10.0"))
+    expect first.json_at("image") == json.encode(image_of(file_b, "1.10.0"))
     expect first.text_at("published").starts_with("2027-03-01T09:00:00.")
     expect first.json_at("withdrawn") == "null"
     for version in ["1.9.0", "0.4294967295.0", "1.9.256"] { _ = publish("valve", file_a, version) }
@@ -804,27 +832,6 @@ test "of several files that are published as one version at once, one is" {
   })
 }
 
-fn start_image(id: Str, image: Image) -> Reply {
-  anonymous().post("/api/devices/{id}/flashes", json.encode(image))
-}
-
-// Starts a flash of this file, and sends its first `count` bytes.
-fn begin(id: Str, file: Str, version: Str, count: Int) {
-  flash = start_image(id, image_as(file, version)).int_at("number")
-  if count > 0 {
-    expect send_chunk(id, flash, 0, 0, file[..count]).status() == 200
-  }
-}
-
-// Sends the rest of this file to the flash in progress, which has to verify. Returns its number.
-fn finish(id: Str, file: Str) -> Int {
-  shown = device(id)
-  (flash, offset) = (shown.int_at("flash.number"), shown.int_at("flash.received"))
-  reply = send_chunk(id, flash, shown.int_at("flash.chunks"), offset, file[offset..])
-  expect reply.text_at("outcome") == "verified"
-  flash
-}
-
 // Expects the list of devices to give this one this standing, and its pages to say `words`.
 fn expect_standing(id: Str, standing: Str, words: Str) {
   list = anonymous().get("/api/devices")
@@ -850,20 +857,15 @@ fn table_row(path: Str, name: Str) -> Text {
   html.split_text("<tr>").first_where(row => row.contains(">{name}<")) else panic("there's no row")
 }
 
-fn install_file(id: Str, file: Str, version: Str) {
-  begin(id, file, version, 0)
-  _ = finish(id, file)
-}
-
 test "once a model has a release, its devices take only its releases" {
   with_bus(() => {
     publish_a_and_b()
     for image in [
-      image_as(file_x, "1.10.0"),
-      image_as(file_b, "11.0.0"),
-      Image { ..image_as(file_b, "1.10.0"), size: 7 },
+      image_of(file_x, "1.10.0"),
+      image_of(file_b, "11.0.0"),
+      Image { ..image_of(file_b, "1.10.0"), size: 7 },
     ] {
-      expect is_refused(start_image("valve-1", image), "not_released")
+      expect is_refused(start_flash("valve-1", image), "not_released")
     }
 
     begin("valve-1", file_b, "1.10.0", 0)
@@ -873,10 +875,10 @@ test "once a model has a release, its devices take only its releases" {
     expect finish("valve-1", file_a) == 2
     expect_standing("valve-1", "old", "Old: newest is 1.10.0")
 
-    install_file("pump-1", file_x, "11.0.0")
+    install("pump-1", file_x, "11.0.0")
     _ = publish("pump", file_x, "2.0.0")
     expect_standing("pump-1", "unreleased", "Unreleased: newest is 2.0.0")
-    expect is_refused(start_image("pump-1", image_as(file_b, "1.10.0")), "not_released")
+    expect is_refused(start_flash("pump-1", image_of(file_b, "1.10.0")), "not_released")
   })
 }
 
@@ -885,8 +887,8 @@ test "publishing leaves a flash alone, and a device's own refusals come first" {
     begin("valve-1", file_x, "11.0.0", 3)
     _ = post("valve-2", "detach")
     publish_a_and_b()
-    expect is_refused(start_image("valve-1", image_as(file_x, "11.0.0")), "already_flashing")
-    expect is_refused(start_image("valve-2", image_as(file_x, "11.0.0")), "detached")
+    expect is_refused(start_flash("valve-1", image_of(file_x, "11.0.0")), "already_flashing")
+    expect is_refused(start_flash("valve-2", image_of(file_x, "11.0.0")), "detached")
     expect finish("valve-1", file_x) == 1
   })
 }
@@ -895,16 +897,12 @@ fn withdraw(model: Str, version: Str) -> Reply {
   anonymous().post("/api/models/{model}/releases/{version}/withdraw", "")
 }
 
-fn outcome_of(id: Str, flash: Int) -> Text {
-  anonymous().get("/api/devices/{id}/flashes/{flash}").text_at("outcome")
-}
-
 // Leaves valve-1 on B, valve-2 on A, and all but valve-1 in the middle of B.
 fn roll_out_b() {
   publish_a_and_b()
   _ = publish("pump", file_b, "1.10.0")
-  install_file("valve-1", file_b, "1.10.0")
-  install_file("valve-2", file_a, "1.9.0")
+  install("valve-1", file_b, "1.10.0")
+  install("valve-2", file_a, "1.9.0")
   begin("valve-2", file_b, "1.10.0", 3)
   begin("valve-3", file_b, "1.10.0", 0)
   begin("pump-1", file_b, "1.10.0", 3)
@@ -919,15 +917,16 @@ test "a withdrawal rolls back its model's flashes of that image, and lasts" {
     expect first.body == releases("valve").json_at("releases.0")
     expect releases("valve").text_at("target") == "1.9.0"
 
-    expect outcome_of("valve-2", 2) == "withdrawn" and outcome_of("valve-3", 1) == "withdrawn"
+    expect show_flash("valve-2", 2).text_at("outcome") == "withdrawn"
+      and show_flash("valve-3", 1).text_at("outcome") == "withdrawn"
     expect device("valve-2").text_at("status") == "idle"
     expect page("/devices/valve-2").contains("Rolled back to 1.9.0: release withdrawn")
     expect page("/devices/valve-3").contains("Rolled back to no firmware: release withdrawn")
-    rolled_back = anonymous().get("/api/devices/valve-2/flashes/2")
+    rolled_back = show_flash("valve-2", 2)
     expect rolled_back.text_at("last_chunk").starts_with("2027-03-01T09:00:00.")
     expect is_refused(send_chunk("valve-2", 2, 1, 3, "bbb"), "not_in_progress")
-    expect is_refused(start_image("valve-2", image_as(file_b, "1.10.0")), "withdrawn")
-    expect is_refused(start_image("valve-2", image_as(file_x, "1.10.0")), "not_released")
+    expect is_refused(start_flash("valve-2", image_of(file_b, "1.10.0")), "withdrawn")
+    expect is_refused(start_flash("valve-2", image_of(file_x, "1.10.0")), "not_released")
     expect device("valve-1").text_at("image.version") == "1.10.0"
     expect_standing("valve-1", "withdrawn", "Withdrawn: newest is 1.9.0")
     expect_standing("valve-2", "up_to_date", "Up to date")
@@ -948,15 +947,15 @@ test "a model whose releases are all withdrawn has no target, and takes no other
     roll_out_b()
     _ = withdraw("valve", "1.10.0")
     begin("valve-1", file_a, "1.9.0", 0)
-    expect is_refused(start_image("valve-1", image_as(file_b, "1.10.0")), "already_flashing")
-    expect post("valve-1", "detach").json_at("image") == json.encode(image_as(file_b, "1.10.0"))
-    expect is_refused(start_image("valve-1", image_as(file_b, "1.10.0")), "detached")
+    expect is_refused(start_flash("valve-1", image_of(file_b, "1.10.0")), "already_flashing")
+    expect post("valve-1", "detach").json_at("image") == json.encode(image_of(file_b, "1.10.0"))
+    expect is_refused(start_flash("valve-1", image_of(file_b, "1.10.0")), "detached")
 
     _ = withdraw("valve", "1.9.0")
     expect releases("valve").json_at("target") == "null"
     for id in ["valve-1", "valve-2"] { expect_standing(id, "withdrawn", "Withdrawn") }
     expect_standing("valve-3", "missing", "Missing")
-    expect is_refused(start_image("valve-2", image_as(file_x, "2.0.0")), "not_released")
+    expect is_refused(start_flash("valve-2", image_of(file_x, "2.0.0")), "not_released")
     for version in ["2.0.0", "1.9"] { expect withdraw("valve", version).status() == 404 }
     expect withdraw("fan", "1.9.0").status() == 404
   })
@@ -969,7 +968,7 @@ test "a withdrawal goes by the whole image, even of a flash from before it was p
     begin("valve-3", file_b, "11.0.0", 3)
     publish_a_and_b()
     _ = withdraw("valve", "1.10.0")
-    expect outcome_of("valve-1", 1) == "withdrawn"
+    expect show_flash("valve-1", 1).text_at("outcome") == "withdrawn"
     expect finish("valve-2", file_x) == 1 and finish("valve-3", file_b) == 1
   })
 }
@@ -982,18 +981,20 @@ test "a last chunk that races its withdrawal is verified before it, or rolled ba
       only: [],
       () => tasks.all(
         () => send_chunk("valve-1", 1, 1, 3, "bbb"),
-        () => start_image("valve-2", image_as(file_b, "1.10.0")),
+        () => start_flash("valve-2", image_of(file_b, "1.10.0")),
         () => withdraw("valve", "1.10.0"),
       ),
     )
 
     expect withdrawal.status() == 200
-    expect is_refused(started, "withdrawn") or outcome_of("valve-2", 1) == "withdrawn"
+    expect is_refused(started, "withdrawn")
+      or show_flash("valve-2", 1).text_at("outcome") == "withdrawn"
     if chunk.status() == 200 {
-      expect outcome_of("valve-1", 1) == "verified"
+      expect show_flash("valve-1", 1).text_at("outcome") == "verified"
       expect_standing("valve-1", "withdrawn", "Withdrawn: newest is 1.9.0")
     } else {
-      expect is_refused(chunk, "not_in_progress") and outcome_of("valve-1", 1) == "withdrawn"
+      expect is_refused(chunk, "not_in_progress")
+        and show_flash("valve-1", 1).text_at("outcome") == "withdrawn"
       expect device("valve-1").json_at("image") == "null"
     }
   })
@@ -1024,8 +1025,8 @@ test "a publication or a withdrawal doesn't spend a full disk's reserve" {
 
 test "a release makes devices old before any has taken it" {
   with_bus(() => {
-    install_file("valve-1", file_a, "1.9.0")
-    install_file("valve-3", file_x, "1.0.0")
+    install("valve-1", file_a, "1.9.0")
+    install("valve-3", file_x, "1.0.0")
     expect_standing("valve-1", "up_to_date", "Up to date")
     expect_standing("valve-3", "old", "Old: newest is 1.9.0")
     publish_a_and_b()
@@ -1037,8 +1038,8 @@ test "a release makes devices old before any has taken it" {
 
 // Leaves valve-1 on B, and the other valves on X, as B's version and as a higher one.
 fn mix_up_valves() {
-  install_file("valve-1", file_b, "1.10.0")
-  install_file("valve-2", file_x, "1.10.0")
+  install("valve-1", file_b, "1.10.0")
+  install("valve-2", file_x, "1.10.0")
   begin("valve-3", file_x, "11.0.0", 3)
   publish_a_and_b()
   _ = finish("valve-3", file_x)
@@ -1078,7 +1079,7 @@ fn release_cells(model: Str, version: Str) -> List<Text> {
 
 test "a model's page lists its releases, and counts its devices by their whole image" {
   with_bus(() => {
-    install_file("pump-1", file_b, "1.10.0")
+    install("pump-1", file_b, "1.10.0")
     begin("pump-1", file_a, "1.9.0", 0)
     _ = register("valve-4")
     begin("valve-4", file_x, "1.9.0", 0)
@@ -1125,7 +1126,7 @@ type RolloutStep =
   | go_on(Valve)
   | crash
 
-// The valves and their releases as the ticket describes them. An image is a file and a version.
+// The valves and their releases as README.md describes them. An image is a file and a version.
 data Rollout {
   published: Set<(File, Major)> = Set(),
   withdrawn: Set<Major> = Set(),
@@ -1172,8 +1173,11 @@ fn Rollout.take_step(edit self, step: RolloutStep) {
       published = copy @published
       @flashing.retain((_, image) => not (image.1 == major and published.has(image)))
     }
-    :begin(valve, file, major) =>
-      @expect_start(start_flash(valve.name, file.name, major), valve, (file, major))
+    :begin(valve, file, major) => @expect_start(
+      start_flash(valve.name, image_of(file.name, "{major}.0.0")),
+      valve,
+      (file, major),
+    )
     :install(valve, file, major) => {
       @take_step(:begin(valve, file, major))
       @take_step(:finish(valve))
@@ -1260,13 +1264,9 @@ test "a rollout agrees with a plain model" (steps: List<RolloutStep>) {
 // The tests of continued flashes use this file as 1.1.0, and A as 1.0.0.
 const file_f = "abcdef"
 
-fn continue_flash(id: Str, flash: Int) -> Reply { post(id, "flashes/{flash}/continue") }
-
-fn show_flash(id: Str, flash: Int) -> Reply { anonymous().get("/api/devices/{id}/flashes/{flash}") }
-
 // Leaves valve-1 on A and detached, when its flash 2, of F, had taken "ab" and `second_chunk`.
 fn cut_off(second_chunk: Str = "cd") {
-  install_file("valve-1", file_a, "1.0.0")
+  install("valve-1", file_a, "1.0.0")
   begin("valve-1", file_f, "1.1.0", 2)
   expect send_chunk("valve-1", 2, 1, 2, second_chunk).status() == 200
   expect post("valve-1", "detach").status() == 200
@@ -1282,10 +1282,6 @@ fn plug_and_continue(id: Str, flash: Int) -> Reply {
 
 fn progress_of(flash: Reply) -> (Int, Int) { (flash.int_at("chunks"), flash.int_at("received")) }
 
-fn is_on(id: Str, file: Str, version: Str) -> Bool {
-  device(id).json_at("image") == json.encode(image_as(file, version))
-}
-
 test "a continued flash begins where the old one was cut off, and is then like any other" {
   with_bus(() => {
     cut_off()
@@ -1296,7 +1292,7 @@ test "a continued flash begins where the old one was cut off, and is then like a
 
     continued = continue_flash("valve-1", 2)
     expect continued.status() == 201 and continued.int_at("number") == 3
-    expect continued.json_at("image") == json.encode(image_as(file_f, "1.1.0"))
+    expect continued.json_at("image") == json.encode(image_of(file_f, "1.1.0"))
     expect progress_of(continued) == (2, 4)
     for field in ["last_chunk", "ended", "outcome"] { expect continued.json_at(field) == "null" }
     expect device("valve-1").text_at("status") == "flashing" and is_on("valve-1", file_a, "1.0.0")
@@ -1364,7 +1360,7 @@ test "only an idle device's latest flash can be continued, and only if a detach 
       expect is_refused(continue_flash("valve-1", flash), "cannot_continue")
     }
 
-    next = start_image("valve-1", image_as(file_f, "1.1.0"))
+    next = start_flash("valve-1", image_of(file_f, "1.1.0"))
     expect next.int_at("number") == 4 and progress_of(next) == (0, 0)
 
     _ = finish("valve-1", file_f)
@@ -1426,7 +1422,8 @@ test "once a model has a release, a flash can be continued only if its image is 
     expect release_cells("valve", "1.1.0")[5..] == ["0", "1"]
 
     _ = withdraw("valve", "1.1.0")
-    expect outcome_of("valve-1", 3) == "withdrawn" and is_on("valve-1", file_a, "1.0.0")
+    expect show_flash("valve-1", 3).text_at("outcome") == "withdrawn"
+      and is_on("valve-1", file_a, "1.0.0")
     expect is_refused(continue_flash("valve-1", 3), "cannot_continue")
   })
 }
@@ -1436,7 +1433,11 @@ test "of a start and several continues at once, one gets the device" {
     cut_off()
     _ = post("valve-1", "attach")
     replies = simulate(only: [], () => tasks.map_index(3, at => {
-      if at == 0 { start_flash("valve-1", file_x, 2) } else { continue_flash("valve-1", 2) }
+      if at == 0 {
+        start_flash("valve-1", image_of(file_x, "2.0.0"))
+      } else {
+        continue_flash("valve-1", 2)
+      }
     }))
 
     expect replies.count(reply => is_refused(reply, "already_flashing")) == 2
@@ -1456,7 +1457,8 @@ test "a continue that races a withdrawal is refused, or rolled back" {
     )
 
     expect withdrawal.status() == 200 and device("valve-1").text_at("status") == "idle"
-    expect is_refused(continued, "withdrawn") or outcome_of("valve-1", 3) == "withdrawn"
+    expect is_refused(continued, "withdrawn")
+      or show_flash("valve-1", 3).text_at("outcome") == "withdrawn"
   })
 }
 

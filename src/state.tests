@@ -304,7 +304,7 @@ test "a model with releases starts flashes of no others" {
   rule = "a model with releases starts flashes of no others"
   attempt: (Name, Image, Bool) = each(
     ("valve", image_of("abcd"), false),
-    ("valve", image_of("abcd", 2), true),
+    ("valve", image_of("abcd", "2.0.0"), true),
     ("valve", image_of("abcx"), true),
     ("valve", Image { ..image_of("abcd"), size: 5 }, true),
     ("pump", image_of("abcx"), false),

@@ -6,7 +6,7 @@ const now = Moment.epoch()
 
 fn device_on(model: Name, major: u32) -> Device {
   var device = Device(model)
-  device.start_flash(image_of("a", major), now)
+  device.start_flash(image_of("a", "{major}.0.0"), now)
   _ = device.receive(1, Chunk { number: 0, offset: 0, bytes: "a" }, now)
   device
 }
@@ -32,6 +32,6 @@ test "a device with no firmware is old, even alone" {
 
 test "a version that's still being flashed makes nobody old" {
   var flashing = device_on("valve", 1)
-  flashing.start_flash(image_of("a", 2), now)
+  flashing.start_flash(image_of("a", "2.0.0"), now)
   expect old_ids([("a", flashing), ("b", device_on("valve", 1))]).is_empty()
 }
