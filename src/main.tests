@@ -1,90 +1,26 @@
-// These tests run the real server on a simulated network, disk and clock.
+// The tests in scenes/ run the real server on a simulated network, disk and clock.
 import json
 import runtime
 import tasks
 import server/scenarios {
-  OpenStream, Reply, StoredRow, anonymous, kill, main_host, move_clock, power_loss, set_disk_fault,
-  start, stored_rows, wait,
+  Reply, StoredRow, anonymous, kill, main_host, move_clock, power_loss, set_disk_fault, start,
+  stored_rows, wait,
 }
 import ./helpers { image_of }
-import ./image { Image, Version }
+import ./image { Image }
+import ./scenes/client {
+  begin, continue_flash, device, expect_standing, finish, install, is_on, is_refused, is_told, page,
+  post, post_with_key, publish, register, release_cells, releases, send_chunk, show_flash,
+  start_flash, table_row, withdraw,
+}
+import ./scenes/setups {
+  cut_off, file_a, file_b, file_f, file_x, half_flash, is_rolled_back_by_detach, is_updated,
+  mix_up_valves, publish_a_and_b, roll_out_b, with_bus,
+}
 
 with scenarios
 
-fn with_server(scenario: fn()) { scenarios.run(main, scenario) }
-
-fn register(id: Str, model: Str = "valve") -> Reply {
-  anonymous().post("/api/devices", json.object().put("id", id).put("model", model).finish())
-}
-
-fn device(id: Str) -> Reply { anonymous().get("/api/devices/{id}") }
-
-// `action` is a path below the device's, such as "detach".
-fn post(id: Str, action: Str) -> Reply { anonymous().post("/api/devices/{id}/{action}", "") }
-
-fn post_with_key(id: Str, action: Str, key: Str) -> Reply {
-  anonymous().with_header("idempotency-key", key).post("/api/devices/{id}/{action}", "")
-}
-
-fn start_flash(id: Str, image: Image) -> Reply {
-  anonymous().post("/api/devices/{id}/flashes", json.encode(image))
-}
-
-fn show_flash(id: Str, flash: Int) -> Reply { anonymous().get("/api/devices/{id}/flashes/{flash}") }
-
-fn continue_flash(id: Str, flash: Int) -> Reply { post(id, "flashes/{flash}/continue") }
-
-fn send_chunk(id: Str, flash: Int, number: Int, offset: Int, bytes: [u8]) -> Reply {
-  path = "/api/devices/{id}/flashes/{flash}/chunks/{number}?offset={offset}"
-  anonymous().call_with_bytes("PUT", path, bytes)
-}
-
-// Starts a flash of this file, and sends its first `count` bytes.
-fn begin(id: Str, file: Str, version: Str, count: Int) {
-  flash = start_flash(id, image_of(file, version)).int_at("number")
-  if count > 0 {
-    expect send_chunk(id, flash, 0, 0, file[..count]).status() == 200
-  }
-}
-
-// Sends the rest of this file to the flash in progress, which has to verify. Returns its number.
-fn finish(id: Str, file: Str) -> Int {
-  shown = device(id)
-  (flash, offset) = (shown.int_at("flash.number"), shown.int_at("flash.received"))
-  reply = send_chunk(id, flash, shown.int_at("flash.chunks"), offset, file[offset..])
-  expect reply.text_at("outcome") == "verified"
-  flash
-}
-
-fn install(id: Str, file: Str, version: Str) {
-  begin(id, file, version, 0)
-  _ = finish(id, file)
-}
-
-fn is_on(id: Str, file: Str, version: Str) -> Bool {
-  device(id).json_at("image") == json.encode(image_of(file, version))
-}
-
-// Leaves v1 on "firmware" as 1.0.0, with the first half of "abcd" sent as flash 2, of 2.0.0.
-fn half_flash() {
-  _ = register("v1")
-  install("v1", "firmware", "1.0.0")
-  expect start_flash("v1", image_of("abcd", "2.0.0")).status() == 201
-  expect send_chunk("v1", 2, 0, 0, "ab").json_at("outcome") == "null"
-}
-
-// These are two of the ways in which `half_flash` can end.
-fn is_updated() -> Bool {
-  show_flash("v1", 2).text_at("outcome") == "verified" and is_on("v1", "abcd", "2.0.0")
-}
-
-fn is_rolled_back_by_detach() -> Bool {
-  show_flash("v1", 2).text_at("outcome") == "detached" and is_on("v1", "firmware", "1.0.0")
-}
-
-fn is_refused(reply: Reply, code: Str) -> Bool {
-  reply.status() == 409 and reply.text_at("error") == code
-}
+pub fn with_server(scenario: fn()) { scenarios.run(main, scenario) }
 
 test "a device survives a crash, and its id can't be used again" {
   with_server(() => {
@@ -519,12 +455,6 @@ test "the server agrees with a plain model" (steps: List<Step>) {
   })
 }
 
-fn page(path: Str) -> Text {
-  reply = anonymous().get(path)
-  expect reply.status() == 200
-  copy reply.body
-}
-
 test "a device's page shows its image, its progress, and its updates and rollbacks" {
   with_server(() => {
     half_flash()
@@ -683,8 +613,6 @@ test "a long history comes in pages, newest first, without another device's" {
   })
 }
 
-fn is_told(live: OpenStream) -> Bool { not live.read_for(2s).is_empty() }
-
 test "a device's page is told of each change to that device, and of no other" {
   with_server(() => {
     half_flash()
@@ -762,31 +690,6 @@ test "a large bus comes in pages, which keep their filter" {
   })
 }
 
-// The tests of releases use these files. Unless one says otherwise, A is 1.9.0 and B is 1.10.0.
-const file_a = "aaaa"
-const file_b = "bbbbbb"
-const file_x = "xxxxxx"
-
-// Starts the server with three valves and a pump, which have no firmware.
-fn with_bus(scenario: fn()) {
-  with_server(() => {
-    for id in ["valve-1", "valve-2", "valve-3"] { _ = register(id) }
-    _ = register("pump-1", "pump")
-    scenario()
-  })
-}
-
-fn publish(model: Str, file: Str, version: Str) -> Reply {
-  anonymous().post("/api/models/{model}/releases", json.encode(image_of(file, version)))
-}
-
-fn publish_a_and_b() {
-  expect publish("valve", file_a, "1.9.0").status() == 201
-  expect publish("valve", file_b, "1.10.0").status() == 201
-}
-
-fn releases(model: Str) -> Reply { anonymous().get("/api/models/{model}/releases") }
-
 test "a model's releases are listed highest first, in whatever order they were published" {
   with_bus(() => {
     first = publish("valve", file_b, "1.10.0")
@@ -832,31 +735,6 @@ test "of several files that are published as one version at once, one is" {
   })
 }
 
-// Expects the list of devices to give this one this standing, and its pages to say `words`.
-fn expect_standing(id: Str, standing: Str, words: Str) {
-  list = anonymous().get("/api/devices")
-  ids = List.filled_by(list.int_at("devices.size"), at => list.text_at("devices.{at}.device.id"))
-  at = ids.find(id) else panic("it isn't listed")
-  is_old = standing != "up_to_date"
-  expect list.text_at("devices.{at}.standing") == standing
-  expect list.json_at("devices.{at}.is_old") == "{is_old}"
-  expect anonymous().get("/api/devices?only_old=true").body.contains("\"{id}\"") == is_old
-  if is_old {
-    newest = words.cut_text(": newest is ").1
-    expect list.json_at("devices.{at}.newest") == (newest.map(it => json.quote(it)) else "null")
-  }
-
-  expect table_row("/", id).contains(">{words}</span>")
-  is_released = releases(device(id).text_at("model")).int_at("releases.size") > 0
-  expect page("/devices/{id}").contains(">{words}</span>") == is_released
-}
-
-// The row of this page that has a cell or a link which says `name`.
-fn table_row(path: Str, name: Str) -> Text {
-  html = page(path)
-  html.split_text("<tr>").first_where(row => row.contains(">{name}<")) else panic("there's no row")
-}
-
 test "once a model has a release, its devices take only its releases" {
   with_bus(() => {
     publish_a_and_b()
@@ -891,21 +769,6 @@ test "publishing leaves a flash alone, and a device's own refusals come first" {
     expect is_refused(start_flash("valve-2", image_of(file_x, "11.0.0")), "detached")
     expect finish("valve-1", file_x) == 1
   })
-}
-
-fn withdraw(model: Str, version: Str) -> Reply {
-  anonymous().post("/api/models/{model}/releases/{version}/withdraw", "")
-}
-
-// Leaves valve-1 on B, valve-2 on A, and all but valve-1 in the middle of B.
-fn roll_out_b() {
-  publish_a_and_b()
-  _ = publish("pump", file_b, "1.10.0")
-  install("valve-1", file_b, "1.10.0")
-  install("valve-2", file_a, "1.9.0")
-  begin("valve-2", file_b, "1.10.0", 3)
-  begin("valve-3", file_b, "1.10.0", 0)
-  begin("pump-1", file_b, "1.10.0", 3)
 }
 
 test "a withdrawal rolls back its model's flashes of that image, and lasts" {
@@ -1036,15 +899,6 @@ test "a release makes devices old before any has taken it" {
   })
 }
 
-// Leaves valve-1 on B, and the other valves on X, as B's version and as a higher one.
-fn mix_up_valves() {
-  install("valve-1", file_b, "1.10.0")
-  install("valve-2", file_x, "1.10.0")
-  begin("valve-3", file_x, "11.0.0", 3)
-  publish_a_and_b()
-  _ = finish("valve-3", file_x)
-}
-
 test "another image is unreleased, even with the target's version or a higher one" {
   with_bus(() => {
     mix_up_valves()
@@ -1068,13 +922,6 @@ test "the bus's page and an idle device's are told of its model's releases" {
     _ = withdraw("valve", "1.9.0")
     expect is_told(bus) and is_told(valve) and not is_told(pump)
   })
-}
-
-// The text of each cell in a release's row of its model's page.
-fn release_cells(model: Str, version: Str) -> List<Text> {
-  row = table_row("/models/{model}", version)
-  cells = row.split_text("<td>").list()[1..]
-  cells.map(cell => cell.cut_text("</td>").0.split('<').map(it => it.cut('>').1 else it).join(""))
 }
 
 test "a model's page lists its releases, and counts its devices by their whole image" {
@@ -1259,17 +1106,6 @@ test "a rollout agrees with a plain model" (steps: List<RolloutStep>) {
 
     rollout.expect_server_agrees()
   })
-}
-
-// The tests of continued flashes use this file as 1.1.0, and A as 1.0.0.
-const file_f = "abcdef"
-
-// Leaves valve-1 on A and detached, when its flash 2, of F, had taken "ab" and `second_chunk`.
-fn cut_off(second_chunk: Str = "cd") {
-  install("valve-1", file_a, "1.0.0")
-  begin("valve-1", file_f, "1.1.0", 2)
-  expect send_chunk("valve-1", 2, 1, 2, second_chunk).status() == 200
-  expect post("valve-1", "detach").status() == 200
 }
 
 // Attaches a device, and continues this flash as the next one.
