@@ -52,7 +52,7 @@ pub fn publish_a_and_b() {
   expect publish("valve", file_b, "1.10.0").status() == 201
 }
 
-// Leaves valve-1 on B, valve-2 on A, and all but valve-1 in the middle of B.
+// Publishes A and B. Leaves valve-1 on B, valve-2 on A, and all but valve-1 in the middle of B.
 pub fn roll_out_b() {
   publish_a_and_b()
   _ = publish("pump", file_b, "1.10.0")
@@ -63,7 +63,7 @@ pub fn roll_out_b() {
   begin("pump-1", file_b, "1.10.0", 3)
 }
 
-// Leaves valve-1 on B, and the other valves on X, as B's version and as a higher one.
+// Publishes A and B. Leaves valve-1 on B, and the other valves on X, as 1.10.0 and as 11.0.0.
 pub fn mix_up_valves() {
   install("valve-1", file_b, "1.10.0")
   install("valve-2", file_x, "1.10.0")
