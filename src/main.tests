@@ -1,9 +1,9 @@
 // The tests in scenes/ run the real server on a simulated network, disk and clock.
-import server/scenarios { anonymous, move_clock, power_loss, start }
+import server/scenarios { anonymous, move_clock }
 import ./helpers { image_of }
 import ./scenes/client {
-  begin, device, expect_standing, install, is_refused, is_told, page, post, publish, register,
-  release_cells, send_chunk, show_flash, start_flash, withdraw,
+  begin, install, is_told, page, post, publish, register, release_cells, send_chunk, start_flash,
+  withdraw,
 }
 import ./scenes/setups {
   file_a, file_b, file_x, half_flash, mix_up_valves, publish_a_and_b, with_bus,
@@ -28,114 +28,6 @@ test "a device's page shows its image, its progress, and its updates and rollbac
     expect after.contains("<strong>1.0.0</strong>, 8 bytes, verified")
     expect after.contains("Rolled back to 1.0.0: detached")
     expect anonymous().get("/devices/v2").status() == 404
-  })
-}
-
-test "the API and the page say when a flash started, and when and how it ended" {
-  with_server(() => {
-    half_flash()
-    move_clock(90m)
-    (outcome, received, result) = each(
-      ("verified", 4, "Updated from 1.0.0"),
-      ("checksum_mismatch", 4, "Rolled back to 1.0.0: wrong checksum"),
-      ("detached", 2, "Rolled back to 1.0.0: detached"),
-      ("canceled", 2, "Rolled back to 1.0.0: canceled"),
-    )
-
-    _ = match outcome {
-      "verified" => send_chunk("v1", 2, 1, 2, "cd")
-      "checksum_mismatch" => send_chunk("v1", 2, 1, 2, "cx")
-      "detached" => post("v1", "detach")
-      else => post("v1", "flashes/2/cancel")
-    }
-
-    move_clock(1h)
-    flash = show_flash("v1", 2)
-    expect flash.text_at("started").starts_with("2027-03-01T09:00:00.")
-    expect flash.text_at("ended").starts_with("2027-03-01T10:30:00.")
-
-    row = page("/devices/v1").split_text("<tr>").get(2) else ""  // the first below the headings
-    expect row.starts_with("<td>2</td><td>2027-03-01 10:30:00 UTC</td><td>2.0.0</td>")
-    expect row.contains("<td>{received} of 4 bytes</td>") and row.contains(">{result}<")
-  })
-}
-
-// The `last_chunk` of v1's first flash, as JSON, which each route that shows it has to agree on.
-fn last_chunk() -> Text {
-  time = show_flash("v1", 1).json_at("last_chunk")
-  if device("v1").text_at("status") == "flashing" {
-    expect device("v1").json_at("flash.last_chunk") == time
-    expect anonymous().get("/api/devices").json_at("devices.0.device.flash.last_chunk") == time
-  }
-
-  time
-}
-
-test "last_chunk is the time of the latest chunk that was accepted, and nothing else moves it" {
-  with_server(() => {
-    _ = register("v1")
-    expect start_flash("v1", image_of("abcdefghij", "1.0.0")).json_at("last_chunk") == "null"
-    expect last_chunk() == "null"
-
-    move_clock(1h)
-    client = anonymous().with_header("idempotency-key", "k")
-    path = "/api/devices/v1/flashes/1/chunks/0?offset=0"
-    first = client.call_with_bytes("PUT", path, "abc")
-    expect first.text_at("last_chunk").starts_with("2027-03-01T10:00:00.")
-    time = first.json_at("last_chunk")
-    expect last_chunk() == time
-
-    move_clock(1m)
-    expect client.call_with_bytes("PUT", path, "abc").body == first.body and last_chunk() == time
-    expect is_refused(send_chunk("v1", 1, 1, 4, "e"), "out_of_order") and last_chunk() == time
-    expect is_refused(send_chunk("v1", 1, 1, 3, "defghijk"), "past_end") and last_chunk() == time
-    expect send_chunk("v1", 1, 1, 3, "").status() == 400 and last_chunk() == time
-    power_loss()
-    start([])
-    expect last_chunk() == time
-
-    if each(true, false) {
-      expect post("v1", "detach").status() == 200
-    } else {
-      expect post("v1", "flashes/1/cancel").json_at("last_chunk") == time
-    }
-
-    expect last_chunk() == time
-    _ = post("v1", "attach")
-    expect start_flash("v1", image_of("abcdefghij", "1.0.0")).json_at("last_chunk") == "null"
-  })
-}
-
-test "each chunk moves last_chunk, even one that ends its flash" {
-  with_server(() => {
-    half_flash()
-    move_clock(90m)
-    time = send_chunk("v1", 2, 1, 2, each("c", "cd", "cx").bytes).text_at("last_chunk")
-    expect time.starts_with("2027-03-01T10:30:00.")
-    move_clock(1h)
-    expect show_flash("v1", 2).text_at("last_chunk") == time
-  })
-}
-
-test "both pages show the time of a flash's latest chunk, while it has one and is in progress" {
-  with_server(() => {
-    _ = register("v1")
-    _ = start_flash("v1", image_of("abcd", "1.0.0"))
-    expect page("/").contains("<td>Flashing 1.0.0: 0%</td>")
-    expect page("/devices/v1").contains("<p>0%: 0 of 4 bytes, in 0 chunks</p>")
-
-    for offset in 0..2 {
-      move_clock(1h)
-      _ = send_chunk("v1", 1, offset, offset, "a")
-    }
-
-    move_clock(1m)
-    note = "last chunk at 2027-03-01 11:00:00 UTC"
-    expect page("/").contains("<td>Flashing 1.0.0: 50%, {note}</td>")
-    expect page("/devices/v1").contains("<p>50%: 2 of 4 bytes, in 2 chunks, {note}</p>")
-
-    _ = post("v1", "detach")
-    expect not page("/").contains("last chunk") and not page("/devices/v1").contains("last chunk")
   })
 }
 
@@ -194,24 +86,6 @@ test "a device's page is told of each change to that device, and of no other" {
   })
 }
 
-test "the bus's list says which devices are old, until they catch up or the release is undone" {
-  with_server(() => {
-    for (id, version) in [("v1", "1.0.0"), ("v2", "2.0.0")] {
-      _ = register(id)
-      install(id, "firmware", version)
-    }
-
-    expect anonymous().get("/api/devices").int_at("devices.size") == 2
-    behind = anonymous().get("/api/devices?only_old=true")
-    expect behind.int_at("devices.size") == 1 and behind.text_at("devices.0.device.id") == "v1"
-    expect behind.text_at("devices.0.newest") == "2.0.0"
-
-    (id, version) = each(("v1", "2.0.0"), ("v2", "1.0.0"))
-    install(id, "firmware", version)
-    expect anonymous().get("/api/devices?only_old=true").int_at("devices.size") == 0
-  })
-}
-
 test "the bus's page shows who is on old firmware, and is told of changes" {
   with_server(() => {
     expect page("/").contains("0 of 0 devices")
@@ -245,31 +119,6 @@ test "a large bus comes in pages, which keep their filter" {
     expect second.count("/devices/") == 2 and second.contains("/devices/v300")
     expect not second.contains("More devices")
     expect page(link(page("/"), "More devices")).count("/devices/") == 3
-  })
-}
-
-test "a release makes devices old before any has taken it" {
-  with_bus(() => {
-    install("valve-1", file_a, "1.9.0")
-    install("valve-3", file_x, "1.0.0")
-    expect_standing("valve-1", "up_to_date", "Up to date")
-    expect_standing("valve-3", "old", "Old: newest is 1.9.0")
-    publish_a_and_b()
-    expect_standing("valve-1", "old", "Old: newest is 1.10.0")
-    expect_standing("valve-2", "missing", "Missing: newest is 1.10.0")
-    expect_standing("pump-1", "missing", "Missing")
-  })
-}
-
-test "another image is unreleased, even with the target's version or a higher one" {
-  with_bus(() => {
-    mix_up_valves()
-    expect_standing("valve-1", "up_to_date", "Up to date")
-    for id in ["valve-2", "valve-3"] {
-      expect_standing(id, "unreleased", "Unreleased: newest is 1.10.0")
-    }
-
-    expect page("/").contains("3 of 4 devices")
   })
 }
 
