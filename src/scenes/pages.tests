@@ -3,10 +3,12 @@ import server/scenarios { anonymous, move_clock }
 import ../helpers { image_of }
 import ../main { with_server }
 import ./client {
-  begin, install, is_told, page, post, publish, register, release_cells, send_chunk, start_flash,
-  withdraw,
+  begin, finish, install, is_told, page, post, publish, register, release_cells, send_chunk,
+  start_flash, withdraw,
 }
-import ./setups { file_a, file_b, file_x, half_flash, mix_up_valves, publish_a_and_b, with_bus }
+import ./setups {
+  file_a, file_b, file_x, half_flash, mix_up_valves, publish_a_and_b, with_bus, with_valve,
+}
 
 with scenarios
 
@@ -31,6 +33,19 @@ test "a device's page shows its image, its progress, and its updates and rollbac
     expect after.contains("<strong>1.0.0</strong>, 8 bytes, verified")
     expect after.contains("Rolled back to 1.0.0: detached")
     expect anonymous().get("/devices/v2").status() == 404
+  })
+}
+
+test "progress is rounded down, and a size has its commas and its plural" {
+  with_valve(() => {
+    file = "x".repeat(1000)
+    begin("valve-1", file, "1.0.0", 999)
+    expect page("/devices/valve-1").contains(">99%: 999 of 1,000 bytes, in 1 chunk,")
+    expect page("/").contains(">Flashing 1.0.0: 99%,")
+
+    _ = finish("valve-1", file)
+    install("valve-1", "x", "1.1.0")
+    expect page("/devices/valve-1").contains(", 1 byte, verified<")
   })
 }
 

@@ -1,8 +1,10 @@
 // Writes that are sent again with their idempotency keys.
+import json
 import server/scenarios { anonymous }
+import ../helpers { image_of }
 import ../main { with_server }
-import ./client { device, post, post_with_key, send_chunk }
-import ./setups { cut_off, half_flash, with_bus }
+import ./client { device, is_refused, post, post_with_key, send_chunk }
+import ./setups { cut_off, file_f, half_flash, with_bus, with_valve }
 
 with scenarios
 
@@ -25,5 +27,18 @@ test "whatever fails, a continue that's sent again with its idempotency key coun
     if first.end is :status(201) { expect device("valve-1").json_at("flash") == first.body }
     expect post_with_key("valve-1", "flashes/2/continue", "k").int_at("number") == 3
     expect send_chunk("valve-1", 3, 2, 4, "ef").text_at("outcome") == "verified"
+  })
+}
+
+test "a write that was refused runs again when it's repeated with its key" {
+  with_valve(() => {
+    client = anonymous().with_header("idempotency-key", "k")
+    (path, image) = ("/api/devices/valve-1/flashes", json.encode(image_of(file_f, "1.0.0")))
+    _ = post("valve-1", "detach")
+    expect is_refused(client.post(path, image), "detached")
+
+    _ = post("valve-1", "attach")
+    again = client.post(path, image)
+    expect again.status() == 201 and again.int_at("number") == 1
   })
 }

@@ -29,6 +29,14 @@ pub fn is_rolled_back_by_detach() -> Bool {
   show_flash("v1", 2).text_at("outcome") == "detached" and is_on("v1", "firmware", "1.0.0")
 }
 
+// Starts the server with just valve-1, which has no firmware.
+pub fn with_valve(scenario: fn()) {
+  with_server(() => {
+    _ = register("valve-1")
+    scenario()
+  })
+}
+
 // Starts the server with three valves and a pump, which have no firmware.
 pub fn with_bus(scenario: fn()) {
   with_server(() => {

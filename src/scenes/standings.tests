@@ -1,8 +1,8 @@
 // Which devices are up to date, with and without releases.
 import server/scenarios { anonymous }
 import ../main { with_server }
-import ./client { expect_standing, install, page, register }
-import ./setups { file_a, file_x, mix_up_valves, publish_a_and_b, with_bus }
+import ./client { expect_standing, install, page, publish, register }
+import ./setups { file_a, file_f, file_x, mix_up_valves, publish_a_and_b, with_bus, with_valve }
 
 with scenarios
 
@@ -21,6 +21,20 @@ test "the bus's list says which devices are old, until they catch up or the rele
     (id, version) = each(("v1", "2.0.0"), ("v2", "1.0.0"))
     install(id, "firmware", version)
     expect anonymous().get("/api/devices?only_old=true").int_at("devices.size") == 0
+  })
+}
+
+test "two images with one version are both up to date, until one of them is published" {
+  with_valve(() => {
+    _ = register("valve-2")
+    install("valve-1", file_f, "1.0.0")
+    install("valve-2", file_x, "1.0.0")
+    for id in ["valve-1", "valve-2"] { expect_standing(id, "up_to_date", "Up to date") }
+    expect not page("/devices/valve-1").contains("Up to date")
+
+    _ = publish("valve", file_f, "1.0.0")
+    expect_standing("valve-1", "up_to_date", "Up to date")
+    expect_standing("valve-2", "unreleased", "Unreleased: newest is 1.0.0")
   })
 }
 
