@@ -1,8 +1,8 @@
 #!/bin/sh
 # flash.sh and publish.sh work however the tracker's address is written.
 set -e
-. "$(dirname "$0")/flashing.sh"
-start
+. "$(dirname "$0")/helpers/commands.sh"
+start_server
 printf abcdef > f
 printf aaaa > a
 

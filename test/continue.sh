@@ -1,8 +1,8 @@
 #!/bin/sh
 # flash.sh resumes a flash that has been continued, and never continues one itself.
 set -e
-. "$(dirname "$0")/flashing.sh"
-start
+. "$(dirname "$0")/helpers/commands.sh"
+start_server
 printf aaaa > a
 printf abcdef > f
 

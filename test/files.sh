@@ -1,8 +1,8 @@
 #!/bin/sh
 # Whatever they're given as a file, flash.sh and publish.sh use its image or change nothing.
 set -e
-. "$(dirname "$0")/flashing.sh"
-start
+. "$(dirname "$0")/helpers/commands.sh"
+start_server
 printf abcdef > f
 
 echo "a pipe is refused, and a flash that was cut off can still be continued"

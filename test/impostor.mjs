@@ -4,7 +4,7 @@ import { execFile } from "node:child_process";
 import { writeFileSync } from "node:fs";
 import { text } from "node:stream/consumers";
 import { fileURLToPath } from "node:url";
-import { api, call, serve, server } from "./helpers.mjs";
+import { api, call, serve, server } from "./helpers/common.mjs";
 
 writeFileSync("f", "abcdef");
 const register = (id, model) => call("POST", "", JSON.stringify({ id, model }));

@@ -1,10 +1,7 @@
 #!/bin/sh
-# Runs both commands at an address that isn't the tracker's. It needs Node.js 20 or later, as `nodejs`.
+# Runs both commands at an address that isn't the tracker's.
 set -e
-command -v nodejs > /dev/null || { echo "nodejs isn't installed" > "$SKIP_FILE"; exit 0; }
-
-"$PROGRAM" > /dev/null 2> server.log &
-server=$!
-trap 'kill $server 2> /dev/null || true' EXIT
-curl --silent --fail --retry 30 --retry-delay 1 --retry-connrefused "$URL/healthz" > /dev/null
+. "$(dirname "$0")/helpers/nodejs.sh"
+. "$(dirname "$0")/helpers/server.sh"
+start_server
 nodejs "$(dirname "$0")/impostor.mjs"

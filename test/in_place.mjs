@@ -4,9 +4,9 @@ import { spawn } from "node:child_process";
 import { createHash } from "node:crypto";
 import { once } from "node:events";
 import { mkdtempSync } from "node:fs";
-import { open } from "./browser.mjs";
-import { parse } from "./dom.mjs";
-import { api, call, drawer, server, until } from "./helpers.mjs";
+import { open } from "./helpers/browser.mjs";
+import { parse } from "./helpers/dom.mjs";
+import { api, call, drawer, server, until } from "./helpers/common.mjs";
 
 const file = "abcdefghij";
 const sha256 = createHash("sha256").update(file).digest("hex");

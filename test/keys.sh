@@ -1,9 +1,9 @@
 #!/bin/sh
 # One address may send a key with each of its writes, as a tool that updates the whole bus does.
 set -e
-. "$(dirname "$0")/bulk.sh"
+. "$(dirname "$0")/helpers/bulk.sh"
 
-start 1G
+STET_MEMORY=1G start_server
 expect 201 1000 'devices - {"id":"v@","model":"valve"}'
 
 # This is past the library's default, of 100,000 keys a day.

@@ -3,8 +3,8 @@ import assert from "node:assert/strict";
 import { createHash } from "node:crypto";
 import { get } from "node:http";
 import { setTimeout as sleep } from "node:timers/promises";
-import { open } from "./browser.mjs";
-import { api, call, serve, server, until } from "./helpers.mjs";
+import { open } from "./helpers/browser.mjs";
+import { api, call, serve, server, until } from "./helpers/common.mjs";
 
 // Registers a device, and starts a flash of "abcd" that takes a byte at a time.
 async function startFlash(id) {

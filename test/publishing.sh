@@ -1,8 +1,8 @@
 #!/bin/sh
 # publish.sh publishes a file's image, and fails if that's refused.
 set -e
-. "$(dirname "$0")/flashing.sh"
-start
+. "$(dirname "$0")/helpers/commands.sh"
+start_server
 printf bbbbbb > b
 printf xxxxxx > x
 

@@ -1,8 +1,8 @@
 #!/bin/sh
 # If their file is replaced as they run, flash.sh and publish.sh declare one build, or change nothing.
 set -e
-. "$(dirname "$0")/flashing.sh"
-start
+. "$(dirname "$0")/helpers/commands.sh"
+start_server
 
 # Lists the sizes and checksums of the files old and new, as the tracker writes them.
 list_builds() {

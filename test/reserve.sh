@@ -1,9 +1,9 @@
 #!/bin/sh
 # With memory full, devices that keep coming loose leave room to detach those that are flashing.
 set -e
-. "$(dirname "$0")/bulk.sh"
+. "$(dirname "$0")/helpers/bulk.sh"
 
-start 64M
+STET_MEMORY=64M start_server
 expect 201 1000 'devices - {"id":"loose@","model":"valve"}'
 expect 201 1000 'devices - {"id":"h@","model":"valve"}'
 expect 201 1000 'devices - {"id":"v@","model":"valve"}'

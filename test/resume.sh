@@ -1,8 +1,8 @@
 #!/bin/sh
 # flash.sh carries on a flash of its own image, and leaves any other alone.
 set -e
-. "$(dirname "$0")/flashing.sh"
-start
+. "$(dirname "$0")/helpers/commands.sh"
+start_server
 
 # Starts a flash of `file` as 1.0.0 on the device $1, and sends it "abc". $2 takes the place of
 # those bytes, and $3 of the file's size.

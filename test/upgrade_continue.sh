@@ -2,9 +2,9 @@
 # Opens a data folder that the program wrote before a flash could be continued. In it, valve-1 is on
 # "aaaa" as 1.0.0, and was detached when its flash 2 had taken "ab" and "cd", of "abcdef" as 1.1.0.
 set -e
-. "$(dirname "$0")/flashing.sh"
-tar -xzf "$(dirname "$0")/before_continue.tar.gz"
-DATA=data start
+. "$(dirname "$0")/helpers/commands.sh"
+tar -xzf "$(dirname "$0")/old_data/before_continue.tar.gz"
+DATA=data start_server
 
 api /valve-1/attach --request POST > /dev/null
 api /valve-1/flashes/2/continue --request POST > reply

@@ -2,9 +2,9 @@
 # Opens a data folder that the program wrote before there were releases. In it, valve-1 is on `a` as
 # 1.9.0, and valve-2 has taken three bytes of `b` as 1.10.0. valve-3 and pump-1 have no firmware.
 set -e
-. "$(dirname "$0")/flashing.sh"
-tar -xzf "$(dirname "$0")/before_releases.tar.gz"
-DATA=data start
+. "$(dirname "$0")/helpers/commands.sh"
+tar -xzf "$(dirname "$0")/old_data/before_releases.tar.gz"
+DATA=data start_server
 printf aaaa > a
 printf bbbbbb > b
 

@@ -2,9 +2,9 @@
 # Opens a data folder that the program wrote before flashes had a `last_chunk`. In it, valve-1 and
 # valve-3 have each taken "abc" of `file` as 1.0.0, and valve-3's flash was then canceled.
 set -e
-. "$(dirname "$0")/flashing.sh"
-tar -xzf "$(dirname "$0")/before_last_chunk.tar.gz"
-DATA=data start
+. "$(dirname "$0")/helpers/commands.sh"
+tar -xzf "$(dirname "$0")/old_data/before_last_chunk.tar.gz"
+DATA=data start_server
 
 shows /valve-1/flashes/1 '"chunks":1,"received":3,' '"last_chunk":null' '"outcome":null'
 shows /valve-3/flashes/1 '"chunks":1,"received":3,' '"last_chunk":null' '"outcome":"canceled"'

@@ -1,13 +1,8 @@
 #!/bin/sh
 # Runs the built server on real sockets and files, with the largest chunks and the largest bus.
 set -e
+. "$(dirname "$0")/helpers/server.sh"
 flash_script=$(dirname "$0")/../flash.sh
-
-start() {
-  "$PROGRAM" > /dev/null 2>> server.log &
-  server=$!
-  curl --silent --fail --retry 30 --retry-delay 1 --retry-connrefused "$URL/healthz" > /dev/null
-}
 
 # Calls the path $2 with any further arguments, and expects the reply or its status to contain $1.
 expect() {
@@ -17,8 +12,7 @@ expect() {
   grep -qF "$wanted" reply || { echo "$path: expected $wanted in $(head -c 2000 reply)"; exit 1; }
 }
 
-trap 'kill $server 2> /dev/null || true' EXIT
-start
+start_server
 expect 'status 201' /api/devices --json '{"id": "v1", "model": "valve"}'
 
 # An image of 32 of the largest chunks and a bit more, which sha256sum and the server agree on.
@@ -34,9 +28,8 @@ head -c 1048577 image > too_large
 expect 'status 413' "$chunk" --upload-file too_large
 expect 'status 200' "$chunk" --request PUT --data-binary abc
 curl --silent --no-buffer --max-time 2 "$URL/devices/v1/events" | grep -q 'event: *changed'
-kill -KILL $server
-wait $server 2> /dev/null || true
-start
+kill_server
+start_server
 expect '0%: 3 of 72,057,594,037,927,936 bytes' /devices/v1
 expect "$checksum" /api/devices/v1/detach --request POST
 expect 'Rolled back to 1.0.0: detached' /devices/v1
@@ -54,5 +47,4 @@ expect 'The bus is full.' /api/devices --json '{"id": "extra", "model": "valve"}
 expect '9,999 of 10,000 devices' /
 expect '"id":"v9999"' '/api/devices?only_old=true'
 
-kill $server
-wait $server
+stop_server

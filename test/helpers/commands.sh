@@ -1,15 +1,9 @@
 # Helpers for the scripts that run flash.sh or publish.sh against the built server.
+. "$(dirname "$0")/helpers/server.sh"
 
 flash_script=$(dirname "$0")/../flash.sh
 publish_script=$(dirname "$0")/../publish.sh
 printf abcdefghij > file
-
-start() {
-  "$PROGRAM" > /dev/null 2> server.log &
-  server=$!
-  trap 'kill $server 2> /dev/null || true' EXIT
-  curl --silent --fail --retry 30 --retry-delay 1 --retry-connrefused "$URL/healthz" > /dev/null
-}
 
 # Calls the path $1, below /api/devices, with any further arguments.
 api() {

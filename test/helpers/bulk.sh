@@ -1,12 +1,5 @@
 # Helpers for the scripts that send the built server enough writes to reach the store's limits.
-
-# Starts the server, with the memory limit $1.
-start() {
-  STET_MEMORY=$1 "$PROGRAM" > /dev/null 2> server.log &
-  server=$!
-  trap 'kill $server 2> /dev/null || true' EXIT
-  curl --silent --fail --retry 30 --retry-delay 1 --retry-connrefused "$URL/healthz" > /dev/null
-}
+. "$(dirname "$0")/helpers/server.sh"
 
 # Prints the line $2 for each number from 1 to $1, which takes the place of each @.
 repeat() { seq "$1" | awk -v line="$2" '{ text = line; gsub("@", $1, text); print text }'; }
