@@ -7,16 +7,16 @@ printf abcdef > f
 
 echo "a pipe is refused, and a flash that was cut off can still be continued"
 register valve-1
-api /valve-1/flashes --json "{\"version\": \"1.0.0\", \"size\": 6, \"sha256\": \"$(checksum f)\"}" > /dev/null
+start_flash valve-1 "$(image_json 1.0.0 f)"
 api '/valve-1/flashes/1/chunks/0?offset=0' --request PUT --data-binary abcd > /dev/null
 for action in detach attach; do api /valve-1/$action --request POST > /dev/null; done
-cat f | run 1 valve-1 1.0.0 /dev/stdin
+cat f | flash_exits 1 valve-1 1.0.0 /dev/stdin
 has errors "/dev/stdin isn't a regular file"
 shows /valve-1 '"status":"idle"'
 shows /valve-1/flashes/2 not_found
-api /valve-1/flashes/1/continue --request POST --write-out ' status %{http_code}' > reply
-has reply '"received":4,' 'status 201'
-run 0 valve-1 1.0.0 f
+gets 'status 201' /api/devices/valve-1/flashes/1/continue --request POST
+has reply '"received":4,'
+flash_exits 0 valve-1 1.0.0 f
 shows /valve-1/flashes/2 '"outcome":"verified"'
 
 # Gives both commands the file $3, with a new model and device. They have to exit with $1, and to
@@ -24,7 +24,7 @@ shows /valve-1/flashes/2 '"outcome":"verified"'
 try_both() {
   id=kind-$((kinds += 1))
   register $id $id
-  for command in run publish; do
+  for command in flash_exits publish_exits; do
     case $2 in
       pipe) echo other | $command "$1" $id 1.0.0 "$3" ;;
       f) $command "$1" $id 1.0.0 "$3" < f ;;
@@ -32,8 +32,8 @@ try_both() {
   done
   curl --silent "$URL/api/models/$id/releases" > releases
   if [ "$1" -eq 0 ]; then
-    has releases "\"size\":6,\"sha256\":\"$(checksum f)\""
-    shows /$id "\"status\":\"idle\",\"image\":{\"version\":\"1.0.0\",\"size\":6,\"sha256\":\"$(checksum f)\""
+    has releases "$(image_json 1.0.0 f)"
+    shows /$id '"status":"idle","image":'"$(image_json 1.0.0 f)"
   else
     has releases '"releases":[]'
     shows /$id/flashes/1 not_found

@@ -4,9 +4,9 @@ set -e
 . "$(dirname "$0")/helpers/bulk.sh"
 
 STET_MEMORY=1G start_server
-expect 201 1000 'devices - {"id":"v@","model":"valve"}'
+all_get 201 1000 'devices - {"id":"v@","model":"valve"}'
 
 # This is past the library's default, of 100,000 keys a day.
-for round in $(seq 101); do expect 200 1000 "devices/v@/attach key$round-@"; done
-expect 201 1000 "devices/v@/flashes start@ $image"
-expect 200 1000 'devices/v@/detach unplug@'
+for round in $(seq 101); do all_get 200 1000 "devices/v@/attach key$round-@"; done
+all_get 201 1000 "devices/v@/flashes start@ $image"
+all_get 200 1000 'devices/v@/detach unplug@'

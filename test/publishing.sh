@@ -7,26 +7,26 @@ printf bbbbbb > b
 printf xxxxxx > x
 
 echo "a file is published with its size and its checksum"
-publish 0 valve 1.10.0 b
-has reply '"model":"valve"' '"version":"1.10.0","size":6,' "$(sha256sum < b | cut -d ' ' -f 1)"
+publish_exits 0 valve 1.10.0 b
+has reply '"model":"valve"' "$(image_json 1.10.0 b)"
 curl --silent "$URL/api/models/valve/releases" > before
 has before "$(cat reply)"
 
 echo "a version that's taken is refused, whatever the file and however it's spelled"
 for image in x b; do
   for version in 1.10.0 01.10.00; do
-    publish 1 valve "$version" "$image"
+    publish_exits 1 valve "$version" "$image"
     has errors version_taken
   done
 done
 
 echo "a bad model, version or file publishes nothing"
 : > empty
-publish 1 '{valve,pump}' 2.0.0 b
-publish 1 valve 2.0 b
-for image in empty absent .; do publish 1 valve 2.0.0 "$image"; done
-cat b | publish 1 valve 2.0.0 /dev/stdin
-publish 2 valve 2.0.0
+publish_exits 1 '{valve,pump}' 2.0.0 b
+publish_exits 1 valve 2.0 b
+for image in empty absent .; do publish_exits 1 valve 2.0.0 "$image"; done
+cat b | publish_exits 1 valve 2.0.0 /dev/stdin
+publish_exits 2 valve 2.0.0
 curl --silent "$URL/api/models/valve/releases" | cmp - before
 
 echo "both commands can be run through a link"

@@ -6,7 +6,7 @@ start_server
 
 # Lists the sizes and checksums of the files old and new, as the tracker writes them.
 list_builds() {
-  for build in old new; do echo "\"size\":$(wc -c < $build),\"sha256\":\"$(checksum $build)\""; done > builds
+  for build in old new; do image_json any $build | grep -o '"size".*"'; done > builds
 }
 
 expect_a_build() { grep -qFf builds reply || { echo "this is neither build: $(cat reply)"; exit 1; }; }
@@ -56,14 +56,14 @@ printf abcdef > fw
 printf 0123456789 > next
 echo '[ ! -e next ] || mv next fw' > before_chunk
 register valve-1 other
-CHUNK_SIZE=2 run 0 valve-1 1.0.0 fw
+CHUNK_SIZE=2 flash_exits 0 valve-1 1.0.0 fw
 rm before_chunk
 
 echo "a file that can't be read to its end isn't taken for a shorter build"
 mkdir broken
 printf '#!/bin/sh\nhead -c 3 | %s "$@"\nexit 1\n' "$(command -v tee)" > broken/tee
 chmod +x broken/tee
-(PATH=$PWD/broken:$PATH publish 1 broken 1.0.0 fw)
+(PATH=$PWD/broken:$PATH publish_exits 1 broken 1.0.0 fw)
 has errors "fw couldn't be read"
 
 # Each of these tools is counted as it starts, and the script `change` runs just before number $MOMENT.

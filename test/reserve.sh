@@ -4,10 +4,10 @@ set -e
 . "$(dirname "$0")/helpers/bulk.sh"
 
 STET_MEMORY=64M start_server
-expect 201 1000 'devices - {"id":"loose@","model":"valve"}'
-expect 201 1000 'devices - {"id":"h@","model":"valve"}'
-expect 201 1000 'devices - {"id":"v@","model":"valve"}'
-expect 201 1000 "devices/v@/flashes - $image"
+all_get 201 1000 'devices - {"id":"loose@","model":"valve"}'
+all_get 201 1000 'devices - {"id":"h@","model":"valve"}'
+all_get 201 1000 'devices - {"id":"v@","model":"valve"}'
+all_get 201 1000 "devices/v@/flashes - $image"
 
 # Writes that have keys go on until there's next to no room for any others.
 fill_keys
@@ -15,7 +15,7 @@ fill_history
 [ "$flash" -le 5 ] || { echo "keys were refused with room for ${flash},000 more flashes"; exit 1; }
 
 for round in $(seq 12); do
-  expect 200 1000 "devices/loose@/detach loose$round-@"
-  expect 200 1000 'devices/loose@/attach -'
+  all_get 200 1000 "devices/loose@/detach loose$round-@"
+  all_get 200 1000 'devices/loose@/attach -'
 done
-expect 200 1000 'devices/v@/detach unplug@'
+all_get 200 1000 'devices/v@/detach unplug@'

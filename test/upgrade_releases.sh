@@ -12,8 +12,8 @@ curl --silent "$URL/api/models/valve/releases" > reply
 has reply '{"target":null,"releases":[]}'
 shows '' '"flash":null},"newest":"1.9.0","is_old":false,"standing":"up_to_date"'
 
-"$publish_script" valve 1.9.0 a > /dev/null
-"$publish_script" valve 1.10.0 b > /dev/null
+publish_exits 0 valve 1.9.0 a
+publish_exits 0 valve 1.10.0 b
 shows '' '"flash":null},"newest":"1.10.0","is_old":true,"standing":"old"'
 shows /valve-2/flashes/1 '"received":3,' '"outcome":null'
 
@@ -22,6 +22,6 @@ shows /valve-2/flashes/1 '"received":3,' '"outcome":"withdrawn"'
 shows /valve-2 '"status":"idle","image":null'
 
 # flash.sh can't pick that flash up again, and can flash the release that's left.
-run 1 valve-2 1.10.0 b
+flash_exits 1 valve-2 1.10.0 b
 has errors '"withdrawn"'
-run 0 valve-2 1.9.0 a
+flash_exits 0 valve-2 1.9.0 a

@@ -17,10 +17,10 @@ count() {
 }
 
 STET_MEMORY=1G start_server
-expect 201 10000 "devices - {\"id\":\"$id@\",\"model\":\"$model\"}"
-expect 201 1 "models/$model/releases - $image"
-expect 201 10000 "devices/$id@/flashes - $image"
-expect 200 10000 "devices/$id@/flashes/1/chunks/0?offset=0 - abc"
+all_get 201 10000 "devices - {\"id\":\"$id@\",\"model\":\"$model\"}"
+all_get 201 1 "models/$model/releases - $image"
+all_get 201 10000 "devices/$id@/flashes - $image"
+all_get 200 10000 "devices/$id@/flashes/1/chunks/0?offset=0 - abc"
 curl --silent "$URL/models/$model" | grep -qF '<td>0</td><td>10,000</td>'
 kill_server
 mv data flashing

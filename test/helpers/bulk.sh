@@ -1,5 +1,5 @@
-# Helpers for the scripts that send the built server enough writes to reach the store's limits.
-. "$(dirname "$0")/helpers/server.sh"
+# Sends the built server enough writes to reach the store's limits.
+. "$(dirname "$0")/helpers/api.sh"
 
 # Prints the line $2 for each number from 1 to $1, which takes the place of each @.
 repeat() { seq "$1" | awk -v line="$2" '{ text = line; gsub("@", $1, text); print text }'; }
@@ -18,12 +18,13 @@ post_all() {
 }
 
 # Expects every one of the requests that `repeat $2 $3` lists to get the status $1.
-expect() {
+all_get() {
   statuses=$(repeat "$2" "$3" | post_all)
   [ "$statuses" = "$1" ] || { echo "$3: expected $1, and got $statuses"; exit 1; }
 }
 
-image="{\"version\":\"1.0.0\",\"size\":4,\"sha256\":\"$(printf '%064d' 0)\"}"
+printf abcd > firmware
+image=$(image_json 1.0.0 firmware)
 
 # True if the requests that `repeat 1000 $2` lists all get the status $1, and false if one gets 507.
 has_room_for() {
