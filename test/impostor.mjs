@@ -4,13 +4,13 @@ import { execFile } from "node:child_process";
 import { writeFileSync } from "node:fs";
 import { text } from "node:stream/consumers";
 import { fileURLToPath } from "node:url";
-import { api, call, serve, server } from "./helpers/common.mjs";
+import { register, releases, server } from "./helpers/api.mjs";
+import { serve } from "./helpers/common.mjs";
 
 writeFileSync("f", "abcdef");
-const register = (id, model) => call("POST", "", JSON.stringify({ id, model }));
 
 // Gives f as 1.0.0 to a script, with its model or its device.
-function run(script, name, env) {
+function runCommand(script, name, env) {
   const path = fileURLToPath(new URL(`../${script}`, import.meta.url));
   return new Promise((resolve) => {
     execFile(path, [name, "1.0.0", "f"], { env: { ...process.env, ...env } }, (failure, out, errors) => {
@@ -20,7 +20,7 @@ function run(script, name, env) {
 }
 
 async function expectDisbelief(script, name, env, label) {
-  const { status, out, errors } = await run(script, name, env);
+  const { status, out, errors } = await runCommand(script, name, env);
   const report = `${script}, given ${label}, exited with ${status}: ${errors.slice(0, 500)}`;
   assert(status === 1 && out === "", report);
   assert(errors.includes(`${env.URL} didn't answer as the tracker`), report);
@@ -39,12 +39,12 @@ for (const [status, body] of [...redirects, [200, "<h1>Sign in</h1>"], [200, '{"
   await expectDisbelief("publish.sh", "valve", env, `${status} ${body}`);
   await expectDisbelief("flash.sh", "valve-1", env, `${status} ${body}`);
 }
-assert.deepEqual((await api("GET", "/models/valve/releases")).releases, []);
+assert.deepEqual(await releases(), []);
 assert.equal((await fetch(`${server}/api/devices/valve-1/flashes/1`)).status, 404);
 
 console.log("the tracker's own refusal is shown as it is");
-assert.equal((await run("publish.sh", "valve", {})).status, 0);
-const again = await run("publish.sh", "valve", {});
+assert.equal((await runCommand("publish.sh", "valve", {})).status, 0);
+const again = await runCommand("publish.sh", "valve", {});
 assert(again.status === 1 && again.errors.includes("version_taken"), again.errors);
 assert(!again.errors.includes("didn't answer"), again.errors);
 
@@ -106,12 +106,12 @@ for (const [label, forge] of Object.entries(forgeries)) {
 
 console.log("the address is named without its password");
 const secret = await proxy(0, forgeries["no body"]);
-const { errors } = await run("publish.sh", "secret", { URL: secret.replace("//", "//ci:hunter2@") });
+const { errors } = await runCommand("publish.sh", "secret", { URL: secret.replace("//", "//ci:hunter2@") });
 assert(errors.startsWith(`${secret} didn't answer`) && !errors.includes("hunter2"), errors);
 
 console.log("both work through a proxy that passes the tracker's replies on");
 await register("proxied", "proxied");
 for (const script of ["publish.sh", "flash.sh"]) {
-  const { status, errors } = await run(script, "proxied", { URL: await proxy(Infinity) });
+  const { status, errors } = await runCommand(script, "proxied", { URL: await proxy(Infinity) });
   assert.equal(status, 0, errors);
 }

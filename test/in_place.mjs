@@ -1,30 +1,24 @@
 // Tests that a refresh leaves in place whatever hasn't changed. in_place.sh runs this.
 import assert from "node:assert/strict";
 import { spawn } from "node:child_process";
-import { createHash } from "node:crypto";
 import { once } from "node:events";
 import { mkdtempSync } from "node:fs";
+import {
+  api, imageOf, post, publish, register, releases, sendChunk, server, startFlash, withdraw,
+} from "./helpers/api.mjs";
 import { open } from "./helpers/browser.mjs";
+import { drawer, until } from "./helpers/common.mjs";
 import { parse } from "./helpers/dom.mjs";
-import { api, call, drawer, server, until } from "./helpers/common.mjs";
 
 const file = "abcdefghij";
-const sha256 = createHash("sha256").update(file).digest("hex");
+const fileAs = (version) => imageOf(file, version);
+const { sha256 } = fileAs("1.0.0");
 
-const register = (id) => call("POST", "", JSON.stringify({ id, model: "valve" }));
+// Sends the next `count` of these bytes, and returns the flash as it is then.
+const send = (id, flash, count, bytes = file) =>
+  sendChunk(id, flash, bytes.slice(flash.received, flash.received + count));
 
-const imageOf = (version) => JSON.stringify({ version, size: file.length, sha256 });
-const startFlash = (id, version) => call("POST", `/${id}/flashes`, imageOf(version));
-const publish = (version) => api("POST", "/models/valve/releases", imageOf(version));
-const withdraw = (version) => api("POST", `/models/valve/releases/${version}/withdraw`);
-
-// Sends the next `count` bytes, and returns the flash as it is then.
-function send(id, { number, chunks, received }, count, bytes = file) {
-  const path = `/${id}/flashes/${number}/chunks/${chunks}?offset=${received}`;
-  return call("PUT", path, bytes.slice(received, received + count), "application/octet-stream");
-}
-
-const install = async (id, version) => send(id, await startFlash(id, version), file.length);
+const install = async (id, version) => send(id, await startFlash(id, fileAs(version)), file.length);
 
 const tabs = [];
 
@@ -71,7 +65,7 @@ await test("a link keeps the focus through another device's transfer", async () 
   const tab = await visit("/");
   const focused = link(tab, "valve-2");
   focused.focus();
-  let flash = await startFlash("valve-1", "1.0.0");
+  let flash = await startFlash("valve-1", fileAs("1.0.0"));
   while (flash.outcome === null) {
     await until(() => tab.shows(`Flashing 1.0.0: ${flash.received * 10}%`));
     flash = await send("valve-1", flash, 1);
@@ -85,13 +79,13 @@ await test("a checksum stays selected through a flash and its rollback", async (
   await install("valve-1", "1.0.0");
   const tab = await visit("/devices/valve-1");
   const selection = tab.document.select(tab.document.querySelector("code").firstChild, 0, 64);
-  let flash = await startFlash("valve-1", "1.1.0");
+  let flash = await startFlash("valve-1", fileAs("1.1.0"));
   for (const _ of [0, 1]) {
     await caughtUp(tab);
     flash = await send("valve-1", flash, 3);
   }
   await caughtUp(tab);
-  await call("POST", "/valve-1/detach");
+  await post("valve-1", "detach");
   await caughtUp(tab);
   assert(tab.shows("Rolled back to 1.0.0: detached"));
   assert.equal(`${selection}`, sha256, "the checksum is no longer selected");
@@ -99,12 +93,12 @@ await test("a checksum stays selected through a flash and its rollback", async (
 
 await test("both pages follow a flash that's cut off and continued", async () => {
   await install("valve-1", "1.0.0");
-  await send("valve-1", await startFlash("valve-1", "1.1.0"), 6);
-  for (const action of ["detach", "attach"]) await call("POST", `/valve-1/${action}`);
+  await send("valve-1", await startFlash("valve-1", fileAs("1.1.0")), 6);
+  for (const action of ["detach", "attach"]) await post("valve-1", action);
   const [bus, device] = [await visit("/"), await visit("/devices/valve-1")];
   const selection = device.document.select(device.document.querySelector("code").firstChild, 0, 64);
 
-  const flash = await call("POST", "/valve-1/flashes/2/continue");
+  const flash = await post("valve-1", "flashes/2/continue");
   await until(() => device.shows("60%: 6 of 10 bytes") && bus.shows("Flashing 1.1.0: 60%"));
   assert.equal(`${selection}`, sha256, "the checksum is no longer selected");
   await send("valve-1", flash, 4);
@@ -133,7 +127,7 @@ await test("a link keeps the focus and its device as rows go and come", async ()
 });
 
 await test("all three pages follow a rollout and its withdrawal", async () => {
-  await publish("1.9.0");
+  await publish(fileAs("1.9.0"));
   await install("valve-1", "1.9.0");
   const [bus, device, model] = [await visit("/"), await visit("/devices/valve-1"), await visit("/models/valve")];
   const selection = model.document.select(model.document.querySelector("code").firstChild, 0, 64);
@@ -145,10 +139,10 @@ await test("all three pages follow a rollout and its withdrawal", async () => {
     return [0, 5, 6].map((at) => cells[at].textContent).join(" ");
   };
 
-  await publish("1.10.0");
+  await publish(fileAs("1.10.0"));
   await bothShow("Old: newest is 1.10.0");
   await until(() => topRow() === "1.10.0 0 0");
-  const flash = await startFlash("valve-2", "1.10.0");
+  const flash = await startFlash("valve-2", fileAs("1.10.0"));
   await until(() => topRow() === "1.10.0 0 1");
   await send("valve-2", flash, file.length);
   await until(() => topRow() === "1.10.0 1 0");
@@ -163,21 +157,21 @@ await test("all three pages follow a rollout and its withdrawal", async () => {
 async function takeStep(draw, ids) {
   const added = `${draw("a", "valve-1", "valve-2", "z")}${ids.length}`;
   const id = draw("valve-2", draw(...ids));
-  const { status, flash } = await call("GET", `/${id}`);
-  const post = (action) => () => call("POST", `/${id}/${action}`);
-  const { releases } = await api("GET", "/models/valve/releases");
-  const offered = releases.filter((it) => it.withdrawn === null).map((it) => it.image.version);
-  const version = releases.length > 0 ? draw(...offered) : draw("1.0.0", "1.9.0", "1.10.0");
-  const starts = version ? [() => startFlash(id, version), () => install(id, version)] : [];
+  const { status, flash } = await api("GET", `/devices/${id}`);
+  const posting = (action) => () => post(id, action);
+  const published = await releases();
+  const offered = published.filter((it) => it.withdrawn === null).map((it) => it.image.version);
+  const version = published.length > 0 ? draw(...offered) : draw("1.0.0", "1.9.0", "1.10.0");
+  const starts = version ? [() => startFlash(id, fileAs(version)), () => install(id, version)] : [];
   const sendSome = () => send(id, flash, draw(1, 3, 10));
   const steps = {
-    detached: [post("attach")],
-    idle: [...starts, post("detach")],
+    detached: [posting("attach")],
+    idle: [...starts, posting("detach")],
     flashing: [
       ...Array(4).fill(sendSome),
       () => send(id, flash, 10, "x".repeat(10)),
-      post(`flashes/${flash?.number}/cancel`),
-      post("detach"),
+      posting(`flashes/${flash?.number}/cancel`),
+      posting("detach"),
     ],
   };
   await draw(...steps[status], () => (ids.push(added), register(added)))();
@@ -186,9 +180,9 @@ async function takeStep(draw, ids) {
 // Does the same, or else publishes or withdraws a release, whose row may come anywhere.
 async function takeRolloutStep(draw, ids) {
   if (draw(true, true, true, false)) return takeStep(draw, ids);
-  const { releases } = await api("GET", "/models/valve/releases");
   const version = `${draw(0, 1, 1, 2)}.${draw(0, 9, 10, 11)}.0`;
-  await (releases.some((it) => it.image.version === version) ? withdraw : publish)(version);
+  const isPublished = (await releases()).some((it) => it.image.version === version);
+  await (isPublished ? withdraw(version) : publish(fileAs(version)));
 }
 
 // Finds each word by where a reader would say that it is: under which heading, in which device's or
@@ -302,8 +296,7 @@ await test("so does one that pushes rows onto the next page", async () => {
 
 await test("so does one in which a count gains a digit or a comma", async () => {
   const bytes = "x".repeat(1_000_000);
-  const image = { version: "1.0.0", size: bytes.length, sha256 };
-  let flash = await call("POST", "/valve-1/flashes", JSON.stringify(image));
+  let flash = await startFlash("valve-1", imageOf(bytes, "1.0.0"));
   const tab = await visit("/devices/valve-1");
   for (const count of [999, 1, 99_000]) {
     const check = mark(tab, drawer(4));

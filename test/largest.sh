@@ -1,6 +1,7 @@
 #!/bin/sh
 # Runs the built server on real sockets and files, with the largest chunks, image and bus.
 set -e
+. "$(dirname "$0")/helpers/bulk.sh"
 . "$(dirname "$0")/helpers/commands.sh"
 start_server
 
@@ -27,13 +28,9 @@ gets 'status 201' /api/devices/v1/flashes/2/continue --request POST
 gets '0%: 3 of 72,057,594,037,927,936 bytes' /devices/v1
 
 echo "a full bus is shown and listed"
-seq 2 10000 | awk -v url="$URL" '{
-  if (NR > 1) print "next"
-  printf "url = %s/api/devices\njson = {\"id\":\"v%d\",\"model\":\"valve\"}\n", url, $1
-}' > registrations
-curl --silent --parallel --config registrations > /dev/null 2>&1
+all_get 201 9999 'devices - {"id":"other@","model":"valve"}'
 gets 'The bus is full.' /api/devices --json '{"id": "extra", "model": "valve"}'
 gets '9,999 of 10,000 devices' /
-gets '"id":"v9999"' '/api/devices?only_old=true'
+gets '"id":"other9999"' '/api/devices?only_old=true'
 
 stop_server

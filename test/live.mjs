@@ -1,20 +1,18 @@
 // Tests that an open page follows its devices. live.sh starts the server, and runs this.
 import assert from "node:assert/strict";
-import { createHash } from "node:crypto";
 import { get } from "node:http";
 import { setTimeout as sleep } from "node:timers/promises";
+import { imageOf, post, publish, register, sendChunk, server, startFlash } from "./helpers/api.mjs";
 import { open } from "./helpers/browser.mjs";
-import { api, call, serve, server, until } from "./helpers/common.mjs";
+import { serve, until } from "./helpers/common.mjs";
 
 // Registers a device, and starts a flash of "abcd" that takes a byte at a time.
-async function startFlash(id) {
-  const sha256 = createHash("sha256").update("abcd").digest("hex");
-  await call("POST", "", JSON.stringify({ id, model: "valve" }));
-  await call("POST", `/${id}/flashes`, JSON.stringify({ version: "1.0.0", size: 4, sha256 }));
+async function addFlashingDevice(id) {
+  await register(id);
+  await startFlash(id, imageOf("abcd", "1.0.0"));
 }
 
-const sendByte = (id, at) =>
-  call("PUT", `/${id}/flashes/1/chunks/${at}?offset=${at}`, "abcd"[at], "application/octet-stream");
+const sendByte = (id, at) => sendChunk(id, { number: 1, chunks: at, received: at }, "abcd"[at]);
 
 // Runs `check` on a page, once the refresh that its stream begins with is over.
 async function test(title, path, check) {
@@ -26,18 +24,18 @@ async function test(title, path, check) {
   tab.setHidden(true);
 }
 
-await startFlash("moving");
+await addFlashingDevice("moving");
 await test("a device's page follows a transfer and its rollback", "/devices/moving", async (tab) => {
   for (const at of [0, 1, 2]) {
     await sendByte("moving", at);
     await until(() => tab.shows(`${at + 1} of 4 bytes`));
   }
-  await call("POST", "/moving/detach");
+  await post("moving", "detach");
   await until(() => tab.shows("Rolled back to no firmware: detached"));
 });
 
 await test("the bus's page follows a transfer, and keeps its filter", "/?only_old=true", async (tab) => {
-  await startFlash("listed");
+  await addFlashingDevice("listed");
   for (const at of [0, 1, 2, 3]) {
     await until(() => tab.shows(`Flashing 1.0.0: ${at * 25}%`));
     await sendByte("listed", at);
@@ -45,7 +43,7 @@ await test("the bus's page follows a transfer, and keeps its filter", "/?only_ol
   await until(() => tab.shows("1 of 2 devices") && !tab.shows("listed"));
 });
 
-await startFlash("slow");
+await addFlashingDevice("slow");
 await test("a change during a slow fetch is shown after it", "/devices/slow", async (tab) => {
   const held = [];
   tab.network = async (...args) => {
@@ -74,7 +72,7 @@ const failures = {
 };
 
 for (const [id, failure] of Object.entries(failures)) {
-  await startFlash(id);
+  await addFlashingDevice(id);
   await test(`a page warns while it's ${id}, and then catches up`, `/devices/${id}`, async (tab) => {
     tab.network = failure;
     await sendByte(id, 0);
@@ -99,14 +97,14 @@ for (const [id, failure] of Object.entries(failures)) {
 const noAnswer = (signal) =>
   new Promise((_, reject) => signal?.addEventListener("abort", () => reject(signal.reason)));
 
-await startFlash("unanswered");
+await addFlashingDevice("unanswered");
 await test("a fetch that's never answered is tried again", "/devices/unanswered", async (tab) => {
   let tries = 0;
   tab.network = (_, { signal }) => (tries++, noAnswer(signal));
   await sendByte("unanswered", 0);
   await until(() => tries > 0);
   tab.network = fetch;
-  await call("POST", "/unanswered/detach");
+  await post("unanswered", "detach");
   tab.skip(30_000);
   await until(() => tab.shows("Rolled back to no firmware: detached"));
 });
@@ -114,7 +112,7 @@ await test("a fetch that's never answered is tried again", "/devices/unanswered"
 // Whichever of a page's connections go silent, it warns within a minute, and later catches up.
 for (const silent of [["fetch"], ["stream"], ["fetch", "stream"]]) {
   const id = `silent-${silent.join("-")}`;
-  await startFlash(id);
+  await addFlashingDevice(id);
   await test(`a page outlasts a silent ${silent.join(" and ")}`, `/devices/${id}`, async (tab) => {
     let tries = 0;
     tab.network = (url, options) => {
@@ -136,7 +134,7 @@ for (const silent of [["fetch"], ["stream"], ["fetch", "stream"]]) {
   });
 }
 
-await startFlash("quiet");
+await addFlashingDevice("quiet");
 await test("a page whose device is quiet is left as it is", "/devices/quiet", async (tab) => {
   for (const count of [2, 3, 4]) {
     tab.skip(30_000);
@@ -146,7 +144,7 @@ await test("a page whose device is quiet is left as it is", "/devices/quiet", as
   }
 });
 
-await startFlash("hidden");
+await addFlashingDevice("hidden");
 await test("a hidden tab gives up its stream, and catches up", "/devices/hidden", async (tab) => {
   tab.setHidden(true);
   tab.skip(30_000);
@@ -173,16 +171,15 @@ const proxy = await serve((request, response) => {
 });
 
 console.log("behind a proxy that holds its stream back, a page warns until it has caught up");
-const sha256 = createHash("sha256").update("abcdef").digest("hex");
-const image = JSON.stringify({ version: "1.0.0", size: 6, sha256 });
-await call("POST", "", JSON.stringify({ id: "valve-1", model: "valve" }));
-await api("POST", "/models/valve/releases", image);
-await call("POST", "/valve-1/flashes", image);
+const image = imageOf("abcdef", "1.0.0");
+await register("valve-1");
+await publish(image);
+await startFlash("valve-1", image);
 const paths = ["/devices/valve-1", "/", "/models/valve"];
 const held = await Promise.all(paths.map((path) => open(proxy + path)));
 const direct = await Promise.all(paths.map((path) => open(server + path)));
 await until(() => direct.every((tab) => tab.refreshCount > 0));
-await call("POST", "/valve-1/detach");
+await post("valve-1", "detach");
 
 const content = (tab) => tab.document.querySelector("main").innerHTML;
 const isOpen = (tab) => [...tab.streams].some((stream) => stream.readyState === 1);

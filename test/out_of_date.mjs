@@ -3,8 +3,9 @@
 // second at a time. live.sh runs this.
 import assert from "node:assert/strict";
 import { setImmediate as settle } from "node:timers/promises";
+import { server } from "./helpers/api.mjs";
 import { makeClock, open } from "./helpers/browser.mjs";
-import { drawer, server } from "./helpers/common.mjs";
+import { drawer } from "./helpers/common.mjs";
 
 // How many seconds late each of these arrives. A request can be refused instead.
 const goodLink = { headers: 0, events: 0, page: 0 };
