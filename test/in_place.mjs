@@ -6,9 +6,8 @@ import { mkdtempSync } from "node:fs";
 import {
   api, imageOf, post, publish, register, releases, sendChunk, server, startFlash, withdraw,
 } from "./helpers/api.mjs";
-import { open } from "./helpers/browser.mjs";
 import { drawer, until } from "./helpers/common.mjs";
-import { parse } from "./helpers/dom.mjs";
+import { closeTabs, content, freshContent, tabs, visit } from "./helpers/tabs.mjs";
 
 const file = "abcdefghij";
 const fileAs = (version) => imageOf(file, version);
@@ -19,19 +18,6 @@ const send = (id, flash, count, bytes = file) =>
   sendChunk(id, flash, bytes.slice(flash.received, flash.received + count));
 
 const install = async (id, version) => send(id, await startFlash(id, fileAs(version)), file.length);
-
-const tabs = [];
-
-// Returns a tab, once the refresh that its stream begins with is over.
-async function visit(path) {
-  const tab = await open(server + path);
-  tabs.push(tab);
-  await until(() => tab.refreshCount > 0);
-  return tab;
-}
-
-const content = (document) => document.querySelector("main").innerHTML;
-const freshContent = async (tab) => content(parse(await (await fetch(tab.document.URL)).text()));
 
 async function caughtUp(tab) {
   const fresh = await freshContent(tab);
@@ -55,7 +41,7 @@ async function test(title, check) {
     console.log(`FAILED: ${title}: ${failure.stack}`);
     process.exitCode = 1;
   } finally {
-    for (const tab of tabs.splice(0)) tab.setHidden(true);
+    closeTabs();
     program.kill("SIGKILL");
     await exit;
   }

@@ -3,8 +3,8 @@ import assert from "node:assert/strict";
 import { get } from "node:http";
 import { setTimeout as sleep } from "node:timers/promises";
 import { imageOf, post, publish, register, sendChunk, server, startFlash } from "./helpers/api.mjs";
-import { open } from "./helpers/browser.mjs";
 import { serve, until } from "./helpers/common.mjs";
+import { closeTabs, content, freshContent, openTab, tabs, visit } from "./helpers/tabs.mjs";
 
 // Registers a device, and starts a flash of "abcd" that takes a byte at a time.
 async function addFlashingDevice(id) {
@@ -14,18 +14,22 @@ async function addFlashingDevice(id) {
 
 const sendByte = (id, at) => sendChunk(id, { number: 1, chunks: at, received: at }, "abcd"[at]);
 
-// Runs `check` on a page, once the refresh that its stream begins with is over.
-async function test(title, path, check) {
-  console.log(title);
-  const tab = await open(server + path);
-  await until(() => tab.refreshCount > 0);
-  await check(tab);
-  await until(() => !tab.isWarning());
-  tab.setHidden(true);
+// Adds such a device, and opens its page.
+async function visitFlashingDevice(id) {
+  await addFlashingDevice(id);
+  return visit(`/devices/${id}`);
 }
 
-await addFlashingDevice("moving");
-await test("a device's page follows a transfer and its rollback", "/devices/moving", async (tab) => {
+// The tests share one server. Each has to leave its pages without a notice.
+async function test(title, check) {
+  console.log(title);
+  await check();
+  await until(() => !tabs.some((tab) => tab.isWarning()));
+  closeTabs();
+}
+
+await test("a device's page follows a transfer and its rollback", async () => {
+  const tab = await visitFlashingDevice("moving");
   for (const at of [0, 1, 2]) {
     await sendByte("moving", at);
     await until(() => tab.shows(`${at + 1} of 4 bytes`));
@@ -34,7 +38,8 @@ await test("a device's page follows a transfer and its rollback", "/devices/movi
   await until(() => tab.shows("Rolled back to no firmware: detached"));
 });
 
-await test("the bus's page follows a transfer, and keeps its filter", "/?only_old=true", async (tab) => {
+await test("the bus's page follows a transfer, and keeps its filter", async () => {
+  const tab = await visit("/?only_old=true");
   await addFlashingDevice("listed");
   for (const at of [0, 1, 2, 3]) {
     await until(() => tab.shows(`Flashing 1.0.0: ${at * 25}%`));
@@ -43,8 +48,8 @@ await test("the bus's page follows a transfer, and keeps its filter", "/?only_ol
   await until(() => tab.shows("1 of 2 devices") && !tab.shows("listed"));
 });
 
-await addFlashingDevice("slow");
-await test("a change during a slow fetch is shown after it", "/devices/slow", async (tab) => {
+await test("a change during a slow fetch is shown after it", async () => {
+  const tab = await visitFlashingDevice("slow");
   const held = [];
   tab.network = async (...args) => {
     const response = await fetch(...args);
@@ -72,8 +77,8 @@ const failures = {
 };
 
 for (const [id, failure] of Object.entries(failures)) {
-  await addFlashingDevice(id);
-  await test(`a page warns while it's ${id}, and then catches up`, `/devices/${id}`, async (tab) => {
+  await test(`a page warns while it's ${id}, and then catches up`, async () => {
+    const tab = await visitFlashingDevice(id);
     tab.network = failure;
     await sendByte(id, 0);
     await until(() => tab.isWarning());
@@ -97,8 +102,8 @@ for (const [id, failure] of Object.entries(failures)) {
 const noAnswer = (signal) =>
   new Promise((_, reject) => signal?.addEventListener("abort", () => reject(signal.reason)));
 
-await addFlashingDevice("unanswered");
-await test("a fetch that's never answered is tried again", "/devices/unanswered", async (tab) => {
+await test("a fetch that's never answered is tried again", async () => {
+  const tab = await visitFlashingDevice("unanswered");
   let tries = 0;
   tab.network = (_, { signal }) => (tries++, noAnswer(signal));
   await sendByte("unanswered", 0);
@@ -112,8 +117,8 @@ await test("a fetch that's never answered is tried again", "/devices/unanswered"
 // Whichever of a page's connections go silent, it warns within a minute, and later catches up.
 for (const silent of [["fetch"], ["stream"], ["fetch", "stream"]]) {
   const id = `silent-${silent.join("-")}`;
-  await addFlashingDevice(id);
-  await test(`a page outlasts a silent ${silent.join(" and ")}`, `/devices/${id}`, async (tab) => {
+  await test(`a page outlasts a silent ${silent.join(" and ")}`, async () => {
+    const tab = await visitFlashingDevice(id);
     let tries = 0;
     tab.network = (url, options) => {
       const kind = url.endsWith("/events") ? "stream" : "fetch";
@@ -134,8 +139,8 @@ for (const silent of [["fetch"], ["stream"], ["fetch", "stream"]]) {
   });
 }
 
-await addFlashingDevice("quiet");
-await test("a page whose device is quiet is left as it is", "/devices/quiet", async (tab) => {
+await test("a page whose device is quiet is left as it is", async () => {
+  const tab = await visitFlashingDevice("quiet");
   for (const count of [2, 3, 4]) {
     tab.skip(30_000);
     assert(!tab.isWarning());
@@ -144,8 +149,8 @@ await test("a page whose device is quiet is left as it is", "/devices/quiet", as
   }
 });
 
-await addFlashingDevice("hidden");
-await test("a hidden tab gives up its stream, and catches up", "/devices/hidden", async (tab) => {
+await test("a hidden tab gives up its stream, and catches up", async () => {
+  const tab = await visitFlashingDevice("hidden");
   tab.setHidden(true);
   tab.skip(30_000);
   assert(tab.streams.size === 0 && !tab.isWarning());
@@ -154,54 +159,57 @@ await test("a hidden tab gives up its stream, and catches up", "/devices/hidden"
   await until(() => tab.shows("1 of 4 bytes"));
 });
 
-// This proxy passes a reply's headers on at once, and its body in blocks of 4 KB or at its end.
-let blockSize = 4096;
-const proxy = await serve((request, response) => {
-  const upstream = get(server + request.url, (reply) => {
-    response.writeHead(reply.statusCode, reply.headers).flushHeaders();
-    const held = [];
-    reply.on("data", (data) => {
-      held.push(data);
-      if (Buffer.concat(held).length >= blockSize) response.write(Buffer.concat(held.splice(0)));
+// Starts a proxy that passes a reply's headers on at once, and its body in blocks of `blockSize` bytes
+// or at its end.
+async function startProxy(blockSize) {
+  const proxy = { blockSize };
+  proxy.address = await serve((request, response) => {
+    const upstream = get(server + request.url, (reply) => {
+      response.writeHead(reply.statusCode, reply.headers).flushHeaders();
+      const held = [];
+      reply.on("data", (data) => {
+        held.push(data);
+        if (Buffer.concat(held).length >= proxy.blockSize) response.write(Buffer.concat(held.splice(0)));
+      });
+      reply.on("end", () => response.end(Buffer.concat(held)));
     });
-    reply.on("end", () => response.end(Buffer.concat(held)));
+    upstream.on("error", () => response.destroy());
+    response.on("close", () => upstream.destroy());
   });
-  upstream.on("error", () => response.destroy());
-  response.on("close", () => upstream.destroy());
-});
-
-console.log("behind a proxy that holds its stream back, a page warns until it has caught up");
-const image = imageOf("abcdef", "1.0.0");
-await register("valve-1");
-await publish(image);
-await startFlash("valve-1", image);
-const paths = ["/devices/valve-1", "/", "/models/valve"];
-const held = await Promise.all(paths.map((path) => open(proxy + path)));
-const direct = await Promise.all(paths.map((path) => open(server + path)));
-await until(() => direct.every((tab) => tab.refreshCount > 0));
-await post("valve-1", "detach");
-
-const content = (tab) => tab.document.querySelector("main").innerHTML;
-const isOpen = (tab) => [...tab.streams].some((stream) => stream.readyState === 1);
-const fresh = await Promise.all(paths.map((path) => open(server + path)));
-for (const tab of fresh) tab.setHidden(true);
-const isCurrent = (tab, at) => content(tab) === content(fresh[at]);
-
-// Each new stream brings one refresh, which a good connection makes before the clock moves on.
-let counts = direct.map(() => 0);
-
-for (let seconds = 10; seconds <= 600; seconds += 10) {
-  await until(() => held.every(isOpen));
-  await until(() => direct.every((tab, at) => isCurrent(tab, at) && tab.refreshCount > counts[at]));
-  if (seconds % 30 === 0) counts = direct.map((tab) => tab.refreshCount);
-  for (const tab of [...held, ...direct]) tab.skip(10_000);
-  assert(!direct.some((tab) => tab.isWarning()), `a good connection has a notice at ${seconds} s`);
-  const isHonest = held.every((tab, at) => isCurrent(tab, at) || tab.isWarning());
-  assert(seconds < 70 || isHonest, `a page is out of date with no notice at ${seconds} s`);
+  return proxy;
 }
 
-await until(() => held.every(isOpen));
-blockSize = 0;
-for (const tab of held) tab.skip(30_000);
-await until(() => held.every((tab, at) => isCurrent(tab, at) && !tab.isWarning()));
-for (const tab of [...held, ...direct]) tab.setHidden(true);
+// This comes last, since valves can't flash the other tests' image once they have a release.
+await test("behind a proxy that holds its stream back, a page warns until it has caught up", async () => {
+  const image = imageOf("abcdef", "1.0.0");
+  await register("valve-1");
+  await publish(image);
+  await startFlash("valve-1", image);
+
+  const proxy = await startProxy(4096);
+  const paths = ["/devices/valve-1", "/", "/models/valve"];
+  const held = await Promise.all(paths.map((path) => openTab(proxy.address + path)));
+  const direct = await Promise.all(paths.map(visit));
+  await post("valve-1", "detach");
+
+  const fresh = await Promise.all(direct.map(freshContent));
+  const isCurrent = (tab, at) => content(tab.document) === fresh[at];
+  const isOpen = (tab) => [...tab.streams].some((stream) => stream.readyState === 1);
+
+  // Each new stream brings one refresh, which a good connection makes before the clock moves on.
+  let counts = direct.map(() => 0);
+  for (let seconds = 10; seconds <= 600; seconds += 10) {
+    await until(() => held.every(isOpen));
+    await until(() => direct.every((tab, at) => isCurrent(tab, at) && tab.refreshCount > counts[at]));
+    if (seconds % 30 === 0) counts = direct.map((tab) => tab.refreshCount);
+    for (const tab of tabs) tab.skip(10_000);
+    assert(!direct.some((tab) => tab.isWarning()), `a good connection has a notice at ${seconds} s`);
+    const isHonest = held.every((tab, at) => isCurrent(tab, at) || tab.isWarning());
+    assert(seconds < 70 || isHonest, `a page is out of date with no notice at ${seconds} s`);
+  }
+
+  await until(() => held.every(isOpen));
+  proxy.blockSize = 0;
+  for (const tab of held) tab.skip(30_000);
+  await until(() => held.every((tab, at) => isCurrent(tab, at) && !tab.isWarning()));
+});
