@@ -256,7 +256,7 @@ fn list_releases(_: Anyone, request: Request, model: Name) -> ReleasesReply {
 
 fn publish(_: Anyone<NoLimit>, request: Request, model: Name, image: Image) -> Response {
   database.write(request, rules.no_caller(), (state, tx) => {
-    release = state.publish(model, image, tx.now)
+    release = state.publish(model, image, tx.now) catch refusal { fail release_error(refusal) }
     Created(release_reply(model, image.version, release)).respond()
   })
 }
@@ -282,6 +282,8 @@ fn device_error(refusal: DeviceRefusal) -> error.Error {
 
 fn release_error(refusal: ReleaseRefusal) -> error.Error {
   match refusal {
+    :version_taken =>
+      error.conflict("the model has a release with that version", code: "version_taken")
     :not_released =>
       error.conflict("that image isn't a release of this model", code: "not_released")
     :withdrawn => error.conflict("that release has been withdrawn", code: "withdrawn")

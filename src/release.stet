@@ -8,7 +8,8 @@ pub data Release { size: ImageSize, sha256: Checksum, published: Moment, withdra
 
 pub type Releases = store.Table<(Name, Version), Release>  // by model and version
 
-pub type ReleaseRefusal = not_released | withdrawn
+// A publication can get the first of these, and a start or a continue the others.
+pub type ReleaseRefusal = version_taken | not_released | withdrawn
 
 pub fn Release.image(self, version: Version) -> Image {
   Image { version, size: @size, sha256: @sha256 }

@@ -7,7 +7,7 @@ import server/store
 import ./device { Device, EndedFlash, Name }
 import ./flash { Flash }
 import ./image { Image, Version }
-import ./release { Release, Releases }
+import ./release { Release, ReleaseRefusal, Releases }
 
 pub const max_devices = 10_000
 
@@ -43,10 +43,7 @@ pub fn State.save_device(edit self, id: Name, device: Device, ended: EndedFlash?
 }
 
 pub fn State.publish(edit self, model: Name, image: Image, now: Moment) -> Release {
-  if @releases.has((model, image.version)) {
-    fail error.conflict("the model has a release with that version", code: "version_taken")
-  }
-
+  if @releases.has((model, image.version)) { fail ReleaseRefusal.version_taken }
   release = Release { size: image.size, sha256: image.sha256, published: now }
   @save_release(model, image.version, release)
   release
