@@ -92,7 +92,7 @@ pub fn Device.continue_flash(edit self, number: Int, ended: EndedFlash?, now: Mo
   claim if succeeds and ended is some(entry) {
     @last_flash == old @last_flash + 1
       and @activity is :flashing(flash)
-      and flash.takes_over_from(entry.flash, now)
+      and flash.is_continuation_of(entry.flash, now)
   }
 
   @check_idle()
@@ -106,7 +106,7 @@ pub fn Device.receive(edit self, number: Int, chunk: Chunk, now: Moment) -> Ende
   claim succeeds
     == (number == old @last_flash
       and old @activity is :flashing(flash)
-      and flash.is_continued_by(chunk))
+      and flash.is_next_chunk(chunk))
   claim if fails { self == old self }
   claim @model == old @model and @last_flash == old @last_flash
 
@@ -118,7 +118,7 @@ pub fn Device.receive(edit self, number: Int, chunk: Chunk, now: Moment) -> Ende
         and entry.ended == now
         and entry.previous == old @image
     } else {
-      result is none and @activity is :flashing(continued) and continued.follows(flash, chunk, now)
+      result is none and @activity is :flashing(later) and later.follows(flash, chunk, now)
     }
   }
 

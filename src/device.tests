@@ -35,7 +35,7 @@ test "a checksum that matches early verifies nothing" {
   expect device.image is none
 }
 
-test "a detach rolls back, and the flash doesn't resume" {
+test "a detach rolls back, and that flash takes no more chunks" {
   var device = half_flashed()
   expect device.detach(now) is some(entry) and entry.flash.received == 2
   expect device.image == image_of("old")

@@ -1,4 +1,7 @@
 // One transfer of an image, a chunk at a time. The bytes are hashed as they arrive, and not kept.
+//
+// To continue a flash that a detach cut off is to start a new one, its continuation, with the same
+// bytes. The word is used for nothing else.
 import sha256 { Sha256, sha256_of }
 import server/store
 import ./image { Checksum, Image }
@@ -37,13 +40,13 @@ pub fn Flash.new(image: Image, now: Moment) -> Flash {
 
 // A new flash of the same image, which begins with the chunks that this one has accepted.
 pub fn Flash.continuation(self, now: Moment) -> Flash {
-  claim result.takes_over_from(self, now)
+  claim result.is_continuation_of(self, now)
 
   Flash { ..self, started: now, last_chunk: none }
 }
 
 // True if this flash started at `now`, with just the chunks and the bytes that `earlier` had.
-pub spec fn Flash.takes_over_from(self, earlier: Flash, now: Moment) -> Bool {
+pub spec fn Flash.is_continuation_of(self, earlier: Flash, now: Moment) -> Bool {
   @image == earlier.image
     and @started == now
     and @chunks == earlier.chunks
@@ -53,7 +56,7 @@ pub spec fn Flash.takes_over_from(self, earlier: Flash, now: Moment) -> Bool {
 }
 
 // True if this chunk is the next one, starts where the last one ended, and fits in the image.
-pub spec fn Flash.is_continued_by(self, chunk: Chunk) -> Bool {
+pub spec fn Flash.is_next_chunk(self, chunk: Chunk) -> Bool {
   chunk.number == @chunks
     and chunk.offset == @received
     and chunk.offset < chunk.offset + chunk.bytes.size <= @image.size
@@ -69,7 +72,7 @@ pub spec fn Flash.follows(self, earlier: Flash, chunk: Chunk, now: Moment) -> Bo
 }
 
 pub fn Flash.add(edit self, chunk: Chunk, now: Moment) {
-  claim succeeds == (old self).is_continued_by(chunk)
+  claim succeeds == (old self).is_next_chunk(chunk)
   claim if fails { identical(self, old self) }
   claim if succeeds { @follows(old self, chunk, now) }
 

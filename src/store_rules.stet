@@ -182,13 +182,13 @@ fn loses_no_flash(before: State, after: State) -> Bool {
     after.history.has((id, device.last_flash))
       or (now is some(later)
         and later.last_flash == device.last_flash
-        and later.activity is :flashing(continued)
-        and continues(continued, flash))
+        and later.activity is :flashing(later_flash)
+        and is_same_or_further_along(later_flash, flash))
   })
 }
 
 // True if `later` is the same flash as `earlier`, and has lost nothing that it had accepted.
-fn continues(later: Flash, earlier: Flash) -> Bool {
+fn is_same_or_further_along(later: Flash, earlier: Flash) -> Bool {
   later == earlier
     or (later.image == earlier.image
       and later.started == earlier.started
@@ -249,7 +249,9 @@ fn State.describes(self, entry: EndedFlash, earlier: Device, later: Device) -> B
     :withdrawn => is_idle and entry.flash == flash and @is_withdrawn(earlier.model, flash.image)
   }
 
-  is_right_outcome and continues(entry.flash, flash) and entry.previous == earlier.image
+  is_right_outcome
+    and is_same_or_further_along(entry.flash, flash)
+    and entry.previous == earlier.image
 }
 
 fn keeps_old_entries(before: State, after: State) -> Bool {

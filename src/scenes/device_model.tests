@@ -20,8 +20,8 @@ type Step =
   | cancel
   | unplug
   | plug
-  | go_on(WhichFlash)
-  | replug_and_go_on
+  | continue_flash(WhichFlash)
+  | replug_and_continue
   | crash
 
 // One device as the spec describes it. It keeps the bytes, and compares them in place of a hash.
@@ -77,7 +77,7 @@ fn Model.send(edit self, size: ChunkSize, fault: Fault) {
   }
 }
 
-fn Model.go_on(edit self, which: WhichFlash) {
+fn Model.continue_flash(edit self, which: WhichFlash) {
   latest = if @chunks is none { @history.size } else { @flash_number() }
   number = latest + match which {
     :previous => -1
@@ -129,9 +129,9 @@ fn Model.take_step(edit self, step: Step) {
       expect post("v1", "attach").status() == 200
       @is_attached = true
     }
-    :go_on(which) => @go_on(which)
-    :replug_and_go_on => {
-      for part in [Step.unplug, :plug, :go_on(:latest)] { @take_step(part) }
+    :continue_flash(which) => @continue_flash(which)
+    :replug_and_continue => {
+      for part in [Step.unplug, :plug, :continue_flash(:latest)] { @take_step(part) }
     }
     :crash => {
       power_loss()

@@ -4,8 +4,8 @@ import server/scenarios { Reply, anonymous, power_loss, start }
 import ../helpers { image_of }
 import ../main { with_server }
 import ./client {
-  begin, continue_flash, finish, install, is_refused, post, publish, register, release_cells,
-  releases, start_flash, withdraw,
+  continue_flash, finish, is_refused, post, publish, register, release_cells, releases, start_flash,
+  withdraw,
 }
 
 with scenarios
@@ -21,7 +21,7 @@ type RolloutStep =
   | install(Valve, File, Major)
   | finish(Valve)
   | replug(Valve)
-  | go_on(Valve)
+  | continue_flash(Valve)
   | crash
 
 // The valves and their releases as README.md describes them. An image is a file and a version.
@@ -89,7 +89,7 @@ fn Rollout.take_step(edit self, step: RolloutStep) {
       for action in ["detach", "attach"] { expect post(valve.name, action).status() == 200 }
       if @flashing.swap_remove(valve) is some(image) { @cut_off[valve] = image }
     }
-    :go_on(valve) => {
+    :continue_flash(valve) => {
       reply =
         continue_flash(valve.name, @latest_flash.get(valve) else panic("each has had a flash"))
       if @cut_off.get(valve) is some(image) {
@@ -152,7 +152,7 @@ test "a rollout agrees with a plain model" (steps: List<RolloutStep>) {
 
     // Few runs would draw both of these steps after a release.
     for valve in Valve.all {
-      for step in [RolloutStep.replug(valve), :go_on(valve)] { rollout.take_step(step) }
+      for step in [RolloutStep.replug(valve), :continue_flash(valve)] { rollout.take_step(step) }
     }
 
     rollout.expect_server_agrees()
