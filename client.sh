@@ -1,4 +1,7 @@
 # What flash.sh and publish.sh share. URL is the tracker's address.
+#
+# They read replies with shell patterns and not as JSON, so they depend on the order of the fields in
+# src/api.stet and src/image.stet.
 
 address=${URL:-http://127.0.0.1:8080}
 api=$(printf '%s\n' "$address" | sed 's|/*$||')/api
@@ -12,6 +15,9 @@ fail_as_not_tracker() {
 
 # Prints the checksum of its input, and then the size. A file can change between two reads, so one
 # read goes to both tools. If it breaks off, this prints "failed" first.
+#
+# Descriptor 5 is the pipe to wc, which carries tee's second copy of the bytes. Descriptor 4 is this
+# function's own output, which carries the checksum and "failed" past wc.
 measure() {
   { { tee /dev/fd/5 || echo failed >&4; } | sha256sum >&4; } 5>&1 | wc -c
 } 4>&1
@@ -31,14 +37,14 @@ read_image() {
 # Passes all but its first two arguments to curl, and prints the reply. Anything may be answering at
 # the address, so this fails unless the status is $1 and the reply matches the pattern $2.
 call() {
-  wanted="$1 $2"
+  wanted_pattern="$1 $2"
   shift 2
   answer=$(curl --silent --show-error --fail-with-body --globoff --no-location \
     --write-out ' %{http_code}' "$@") || true
   reply=${answer% *} status=${answer##* }
 
   case "$status $reply" in
-    $wanted) printf '%s\n' "$reply" ;;
+    $wanted_pattern) printf '%s\n' "$reply" ;;
     000*) fail_as_not_tracker "there was no reply" ;;
     # The tracker asks nobody to sign in and isn't a gateway, however like its own these look.
     40[137]* | 502*) fail_as_not_tracker "it sent status $status" ;;

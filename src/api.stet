@@ -36,6 +36,8 @@ pub fn add_routes(edit router: http.Router<()>) {
   })
 }
 
+// flash.sh and publish.sh match DeviceReply, FlashReply and ReleaseReply against shell patterns. So
+// moving a field in one of those, or adding one, can break them. Here, `flash` has to come last.
 data DeviceReply { id: Text, model: Text, status: Text, image: Image?, flash: FlashReply? }
 DeviceReply is Json { writes_null = true }
 
@@ -49,7 +51,8 @@ fn device_reply(id: Str, device: Device) -> DeviceReply {
   DeviceReply { id, model: device.model, status, image: device.image, flash }
 }
 
-// `chunks` and `received` are also the next chunk's number and offset.
+// `chunks` and `received` are also the next chunk's number and offset. flash.sh depends on the
+// order of these fields.
 data FlashReply {
   number: Int,
   image: Image,
@@ -229,6 +232,7 @@ fn cancel_flash(_: Anyone<NoLimit>, request: Request, id: Name, flash: Size) -> 
   })
 }
 
+// publish.sh depends on the order of these fields.
 data ReleaseReply { model: Text, image: Image, published: Moment, withdrawn: Moment? }
 ReleaseReply is Json { writes_null = true }
 

@@ -57,5 +57,6 @@ pub Checksum is FromText {
 
 pub type ImageSize = Size where 1 <= it
 
+// client.sh writes these fields in this order, and expects just the same text back in a reply.
 pub data Image { version: Version, size: ImageSize, sha256: Checksum }
 pub Image is Json
