@@ -40,7 +40,6 @@ None.
 ## Other rules
 **Devices and flashes**
 - An id or a model is 1 to 64 lower-case letters, digits, `-` or `_`.
-- The bus has at most 10,000 devices.
 - A version is three numbers. An image has from 1 to 2^56 bytes, which are hashed and not kept.
 - A device may be flashed with its current version or a lower one.
 - A device's flashes are numbered from 1. A chunk or a cancel for any but the one in progress is
@@ -75,8 +74,8 @@ None.
 - One address can have 100 live pages open. Any more say that they may be out of date.
 
 **flash.sh and publish.sh**
-- Both take a link to a regular file. Given anything else that isn't one, such as a pipe, they say so,
-  change nothing and exit with 1.
+- Both take a regular file or a link to one. Given anything else, such as a pipe, they say so, change
+  nothing and exit with 1.
 - Both ignore any slashes at the end of `URL`.
 - If any answer isn't the tracker's, or there's none, they say that the address didn't answer as the
   tracker. They name it as it was given, without any user or password. A 401, 403, 407 or 502 is never

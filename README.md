@@ -1,63 +1,88 @@
 # Bus Firmware Flash Tracker
 
-An HTTP service that tracks chunked firmware transfers to the devices on a simulated field bus.
-Each device has a live page with its image, its flash in progress and its history, and a supervisor
-has one that shows which devices are on old firmware, and one for each model's releases. A device
-that's unplugged during a flash goes back to its last verified image, and the flash can be continued
-once it's plugged in again.
+This is an HTTP service for technicians who update the firmware of devices on a simulated field bus.
+They send an image to a device in numbered chunks, which is called a flash, and the tracker records
+each chunk as it arrives. The device takes the image only once all of it has arrived and its checksum
+matches. If the device is unplugged before that, it stays on its last verified image, and the flash
+can be continued once it's plugged in again.
+
+Each device has a live page with its image, its flash in progress and its history. A supervisor has a
+page that shows which devices are on old firmware, and one for each model's releases.
+
+**There are no accounts, so anyone who can reach the tracker can flash or detach any device, and
+publish or withdraw any release.**
 
 ## Running it
+
+You need `stet` to build the tracker. The two commands, publish.sh and flash.sh, need a POSIX shell,
+curl 7.82 or later, sed, grep and the GNU coreutils, such as sha256sum. Run this in the project's
+folder, and leave it running:
 
     stet build
     tmp/main
 
-It listens on 127.0.0.1:8080 and saves its data in data/. Set `HOST`, `PORT` or `DATA` to change
-those. **There are no accounts, so anyone who can reach it can flash or detach any device, and
-publish or withdraw any release.**
-
-Register a device, open http://127.0.0.1:8080/devices/valve-1, and watch a file being flashed to it.
-The whole bus is at http://127.0.0.1:8080/.
+This example needs a tracker with no data yet. In a second terminal in the same folder, register a
+valve, and publish a file as the firmware for its model:
 
     curl 127.0.0.1:8080/api/devices --json '{"id": "valve-1", "model": "valve"}'
-    head -c 1000000 /dev/urandom > /tmp/firmware.bin
-    PAUSE=0.3 ./flash.sh valve-1 1.0.0 /tmp/firmware.bin
+    head -c 1000000 /dev/urandom > tmp/firmware.bin
+    ./publish.sh valve 1.0.0 tmp/firmware.bin
 
-Then unplug it in the middle of the next flash, which leaves it on 1.0.0:
+Open http://127.0.0.1:8080/devices/valve-1 to watch. Then start a slow flash, and unplug the valve in
+the middle of it. flash.sh stops with `not_in_progress`, and the page shows the rollback.
 
-    PAUSE=0.3 ./flash.sh valve-1 1.1.0 /tmp/firmware.bin &
-    sleep 2; curl -X POST 127.0.0.1:8080/api/devices/valve-1/detach
+    PAUSE=1 ./flash.sh valve-1 1.0.0 tmp/firmware.bin &
+    sleep 5; curl -X POST 127.0.0.1:8080/api/devices/valve-1/detach; wait
 
-Plug it in again and continue that flash, so that only the rest has to be sent. **Continue it before
-you run flash.sh,** which otherwise starts a new flash from the first byte.
+Plug the valve in again, and continue flash 1. That starts flash 2 with the bytes that had arrived,
+so flash.sh sends only the rest.
 
     curl -X POST 127.0.0.1:8080/api/devices/valve-1/attach
-    curl -X POST 127.0.0.1:8080/api/devices/valve-1/flashes/2/continue
-    ./flash.sh valve-1 1.1.0 /tmp/firmware.bin
+    curl -X POST 127.0.0.1:8080/api/devices/valve-1/flashes/1/continue
+    ./flash.sh valve-1 1.0.0 tmp/firmware.bin
 
-If flash.sh is interrupted, run the same command again, and it resumes the flash. If the device is
-in the middle of another image, it changes nothing, and prints a command that would cancel that.
-A flash never times out, so to spot an abandoned one, look at the time of its last chunk on either
-page.
+The last line that it prints ends with `"outcome":"verified"}`. The bus's page, at
+http://127.0.0.1:8080/, now shows the valve as up to date, and http://127.0.0.1:8080/models/valve
+shows the release.
 
-flash.sh and publish.sh call the tracker at `URL`, which is http://127.0.0.1:8080 unless you set it.
-They follow no redirect, and exit with 1 if anything else answers there, such as a sign-in page.
-Both need client.sh beside them, and take only a regular file.
+### Settings
 
-**They can't tell a file that's still being written from a finished one,** and would publish or flash
-just the part that's there. So write a build under another name, and rename it when it's done. That's
-safe at any moment, since each command takes its size and its checksum from one read of the file.
+These are all environment variables.
+
+| Setting | Read by | What it does |
+|-|-|-|
+| `HOST`, `PORT` | the tracker | They say where it listens, which is 127.0.0.1:8080 by default. |
+| `HOSTS` | the tracker | It lists the names that the tracker is called by, as in `HOSTS=tracker.example.com`. Once it's set, a request for any other name with a dot gets 421. That stops another site's pages from reaching the tracker under a name of their own. |
+| `DATA` | the tracker | It names the data folder, which is data/ by default. |
+| `DATA_THERE` | the tracker | If it's 1, the tracker refuses to start without its data. |
+| `STET_MEMORY` | the tracker | It limits memory, as in `STET_MEMORY=2G`. The default is the container's or the machine's. |
+| `URL` | both commands | It's the tracker's address, which is http://127.0.0.1:8080 by default. |
+| `CHUNK_SIZE` | flash.sh | It's the bytes in each chunk, as a plain number from 1 to 1048576. The default is 65536. |
+| `PAUSE` | flash.sh | It's the seconds to wait before each chunk. The default is 0. |
+
+### The two commands
+
+Both need client.sh beside them, and take only a regular file. They follow no redirect, and exit with
+1 if anything but the tracker answers, such as a sign-in page.
+
+If flash.sh is interrupted, run the same command again, and it resumes the flash. If the device is in
+the middle of another image, it changes nothing, prints a command that would cancel that, and exits
+with 1. A flash outlasts a restart of the tracker and never times out. To spot an abandoned one, look
+at the time of its last chunk, on the device's page or the bus's.
+
+**After a detach, continue the flash before you run flash.sh.** It never continues one itself. It would
+start a new flash from the first byte, and the one that was cut off then can't be continued.
 
 ## Releases
 
-Publish a file for a model, and follow its rollout at http://127.0.0.1:8080/models/valve. If it turns
-out to be bad, withdraw it, which rolls back its flashes. A device that's already on it keeps it.
+Until a model has a release, its devices take any image. After that they take only its releases. If
+a release turns out to be bad, withdraw it, which rolls back its flashes in progress. A device that's
+already on it keeps it.
 
-    ./publish.sh valve 1.0.0 /tmp/firmware.bin
-    curl -X POST 127.0.0.1:8080/api/models/valve/releases/1.0.0/withdraw
+**Neither publishing nor withdrawing can be undone.** A version can't be used again, and a model whose
+releases are all withdrawn still takes no other image.
 
-**Neither can be undone.** A version can't be used again, and once a model has a release, even a
-withdrawn one, its devices take no other images. Its target is its highest release that isn't
-withdrawn, and each of its devices has a `standing`:
+A model's target is its highest release that isn't withdrawn, and each of its devices has a `standing`:
 
 | `standing` | The device is on |
 |-|-|
@@ -67,8 +92,9 @@ withdrawn, and each of its devices has a `standing`:
 | `unreleased` | any other image |
 | `missing` | no firmware |
 
-**For a model with no releases, "Up to date" compares only versions,** with the highest that any of
-its devices is on. Two different images with one version both count.
+**For a model with no releases, only versions are compared.** A device that has firmware is then `old`
+if another of its model is on a higher version, and is otherwise `up_to_date`. So two different images
+with one version can both be up to date.
 
 ## The API
 
@@ -102,16 +128,26 @@ A write that's repeated within a day, with the same `Idempotency-Key` header, ge
 again. It runs again if it was refused, or if it was a detach made while the store was full. A repeat
 from another address changes nothing, and gets 409 `unsure`.
 
-## Memory, and a full store
+## Limits
 
-Everything is kept in memory as well as on disk. The limit is `STET_MEMORY`, as in `STET_MEMORY=2G`,
-or else the container's or the machine's memory.
+- **Nothing makes a backup.** With its data folder gone, the tracker starts with an empty bus, unless
+  `DATA_THERE=1` is set. A data file that's cut short can open as an earlier state.
+- /healthz says `ok` even while nothing can be saved.
+- The bus holds 10,000 devices, and one more gets 409 `conflict`.
+- flash.sh notices a bad `CHUNK_SIZE` or `PAUSE`, or a file that grows or shrinks in place, only once
+  its flash has started. That can leave the device flashing, and an earlier flash that was cut off
+  can't then be continued.
+- Neither command can tell a file that's still being written from a finished one, so each would use
+  just the part that's there. Write a build under another name, and rename it when it's done. That's
+  safe at any moment, since each command takes its size and its checksum from one read of the file.
 
-- **A flash takes about 400 bytes, for good,** whatever its size. The history is never trimmed.
-- **An idempotency key takes about 850 bytes, for a day,** and keys have no quota. So 200,000 chunks
-  with keys take about 170 MB. flash.sh sends none.
+### Memory, and a full store
 
-Once three quarters of the limit is in use, or the disk is full, writes that add data get 507 and
+Everything is kept in memory as well as on disk. A flash takes about 400 bytes for good, whatever its
+size, since the history is never trimmed. An idempotency key takes about 850 bytes for a day, and keys
+have no quota. So 200,000 chunks with keys take about 170 MB. flash.sh sends no keys.
+
+Once three quarters of `STET_MEMORY` is in use, or the disk is full, writes that add data get 507 and
 change nothing. With memory full, a large bus's page and list can get 503 too, though a device's
 page still works. Writes work again as keys expire, or after a restart with a higher limit.
 
@@ -120,101 +156,54 @@ from 1,200 to over 2,000 in trials. With 256M of memory full it held 9,000. Past
 507 and has to be sent again. The reserve isn't for withdrawals, so **one that gets 507 has stopped
 nothing,** and has to be sent again too.
 
-## What's proved, and what's tested
+## What's proved, and what's only tested
 
-Run `stet prove --thorough`, and then `stet test --thorough --scripts`.
+Run `stet prove --thorough`, and then `stet test --thorough --scripts`. The tests of the pages' script,
+and of answers that aren't the tracker's, are skipped unless Node.js 20 or later is installed as `nodejs`.
 
-**Proved of a device, for every input:**
+**These are proved of a device and its model, for every input:**
 - A flash in progress accepts a chunk exactly when it has the next number, starts where the previous
   one ended, isn't empty, and stays within the declared size. A refused chunk changes nothing.
-- A flash starts with no `last_chunk`, and each chunk that it accepts sets that to the chunk's time.
-- A flash replaces its device's image exactly when all of its bytes have arrived, and the SHA-256 of
-  its chunks, joined in order, is the declared one. A continued flash's chunks include those from
-  before each detach.
-- A detach, a cancel or a withdrawal of the image being flashed ends the flash, and leaves the device
-  on the image that it had.
-- A device lets a flash start exactly when it's attached and has none in progress.
-- It lets a flash be continued exactly when one could start, and that flash is its latest and was
-  ended by a detach. Finding that flash in the history is only tested. Its model's releases can still
-  refuse a start or a continue, as below.
-- A continued flash has the next number, its own start time, and the old one's image, chunks and
-  bytes. The device keeps its image.
-- A flash that ends gives an entry for the history, with its image, how much of it arrived, its
-  outcome, when it started and ended, and the image before it.
+- A flash replaces its device's image exactly when all of its bytes have arrived and their SHA-256 is
+  the declared one. That includes the bytes from before each detach.
+- A detach, a cancel or a withdrawal of its image ends a flash, and the device keeps the image it had.
+- A device lets a flash start exactly when it's attached and has none in progress. It lets one be
+  continued exactly when one could start, and that flash is its latest and was ended by a detach.
+  Finding that flash in the history is only tested.
+- A model allows a flash exactly when it has no releases, or the version, size and checksum are those
+  of a release that isn't withdrawn.
+- If a model has releases, its target and each device's `standing` are as described above. If it has
+  none, `is_old` is true exactly when a device has no firmware or another of its model is on a higher
+  version. `is_old` in the first case, and `standing` in the second, are only tested.
 
-**Proved of what any route saves, and also checked at every save:**
-- A device is never removed, and keeps its model. Its flashes are numbered from 1, as they start.
-- Its image changes only to a verified one, and a verified one is always put on it.
-- A flash begins with no bytes, or else with just the image, chunks and bytes of its own device's
-  latest flash, which a detach ended.
-- A flash in progress keeps its image and its start time, and its counts never go down.
-- A flash's `last_chunk` starts as null. It changes only in a save that adds a chunk to it, and is
-  then the time of that save. That includes the save that puts it in the history.
-- The save that ends a flash puts it in the history, with its true outcome, the time of that save and
-  the image before it. No entry is added in any other way, and none is ever edited or removed.
-- A release is never removed, and changes only by being withdrawn, once. Its two times are those of
-  the saves that published and withdrew it.
-- Once a model has a release, its devices start or continue flashes only of its releases.
-- A flash ends as `withdrawn` only if its model's release of that very image is withdrawn.
-- Withdrawing a release ends all of its flashes in progress as `withdrawn`, and no more start. This
-  proof begins from a store that has no releases, such as a new one or one from before they existed.
-- Each change to a device or a release is counted, so that open pages can be told of it. That they
-  then refresh is only tested.
+**These are proved of what any route saves, and are also checked at every save:**
+- No device or release is ever removed. A device keeps its model, and a release changes only by being
+  withdrawn, once.
+- A device's image changes only to a verified one, and a verified one is always put on it.
+- Flashes are numbered as they start. Each begins with no bytes, or else with just those of its
+  device's latest flash, which a detach cut off. Its `last_chunk` changes only when it takes a chunk,
+  and is then the time of that.
+- The save that ends a flash puts it in the history, with its true outcome and time. No entry is added
+  in any other way, or is ever edited or removed.
+- Once a model has a release, its devices start or continue flashes only of its releases. A withdrawal
+  ends all of that release's flashes, and no more start. That last proof begins from a store with no
+  releases.
+- Each change to a device or a release is counted, so that open pages can be told of it.
 
-**Proved of the whole store, from an empty one through any number of saves:**
-- Every device is on the last image that its history has as verified, or on none if there's none.
-- The history has every flash that has ended, and no others.
-
-Nothing checks these two as the server runs, so data from an earlier build is taken on trust.
-
-**Proved of the bus:**
-- Versions are ordered by their first number, then their second, then their third.
-- A model's target is its highest release that isn't withdrawn, or none if there's no such release.
-- A model allows a flash exactly when it has no releases, or the version, size and checksum are
-  those of a release that isn't withdrawn.
-- Rolling back a model's flashes of an image ends every one of them, and changes no other device or
-  history.
-- If a device's model has releases, its `standing` is as in the table above, so it's `up_to_date`
-  exactly when it's on the target's image. `newest` is the target. Its `is_old` is only tested.
-- If its model has none, `is_old` is true exactly when it has no firmware, or another device of its
-  model is on a higher version. `newest` is the highest version that any of them is on. Its
-  `standing` is only tested.
+It's also proved that, in a store that began empty, the history has just the flashes that have ended,
+and every device is on the last image that its history has as verified. Nothing checks these two as the
+tracker runs, so data from an earlier build is taken on trust.
 
 The proofs are about calls that don't panic, and assume that Stet's libraries, such as the store,
-work as they say. They say nothing of how a request is read, of what a reply or a page shows, or of
-flash.sh and publish.sh.
+work as they say.
 
-**Only checked at run time, and tested:** that the bus has at most 10,000 devices, and the limits on
-names, images and chunks.
-
-**Only tested:**
-- That each route accepts a valid request, passes on what it was sent and saves the result, which is
-  compared with a plain model.
-- How versions and checksums are read, and what the replies and the pages say. That includes the
-  order of the releases, and the counts on a model's page.
-- That requests which race keep the rules, and that what was acknowledged survives a crash, a power
-  loss or a failing disk.
-- That a withdrawal rolls back a full bus, all together or not at all, even if the server is killed.
-- That a detach is recorded when the disk or memory is full, that repeats don't use up the room for
-  it, and that it's refused whole if even that can't be saved.
-- That a repeated write counts once and doesn't move `last_chunk`, and that one address may use over
-  100,000 keys in a day.
-- That flash.sh resumes a flash of its own image, even a continued one, leaves any other alone, and
-  succeeds only if its image is verified.
-- That publish.sh publishes its file's image, and fails if that's refused.
-- That both declare the size and checksum of one build, whenever their file is replaced, and change
-  nothing if it isn't a regular file.
-- That both work at an address that ends in a slash, and fail and say so if an answer isn't the
-  tracker's. They go by its status and its contents, so an exact imitation would pass.
-- That data from before there was a `last_chunk`, from before releases, or from before flashes could
-  be continued, opens.
-- That an open page refreshes as its devices and their releases change, and catches up after a slow
-  reply, an outage, a connection that goes silent or being hidden.
-- That a page is never out of date for much over a minute without saying so, even behind a proxy that
-  holds its stream back, and that one with a good connection has no notice.
-- That a refresh leaves a page as a fresh load would be, and keeps each link and word that didn't
-  change, with its focus and its selection.
-
-For those last three, test/live.sh and test/in_place.sh run the page's script with a stand-in for the
-browser, against the real server and over a simulated connection. They and test/impostor.sh are
-skipped if `nodejs` isn't installed. Nothing tests the pages in a real browser.
+**These are only tested:**
+- Each route reads its request, passes it on and gives the right reply, and the pages say the right
+  things. The limits on names, images, chunks and devices are checked as the tracker runs.
+- Requests that race keep the rules, and a repeated write counts once. What was acknowledged survives
+  a crash, a power loss or a failing disk, and data from earlier builds opens.
+- A full store records a detach while its reserve lasts, and a withdrawal is saved whole or not at all.
+- flash.sh succeeds only if its own image is verified, and publish.sh only if its release is published.
+  They know the tracker by its replies, so an exact imitation would pass.
+- An open page follows each change, keeps the reader's focus and selection, and says so if it may be
+  out of date. That's tested with a stand-in for the browser, and never in a real one.
