@@ -40,14 +40,15 @@ None.
 ## Other rules
 **Devices and flashes**
 - An id or a model is 1 to 64 lower-case letters, digits, `-` or `_`.
-- A version is three numbers. An image has from 1 to 2^56 bytes, which are hashed and not kept.
+- A version is three numbers, compared as numbers, so 1.10.0 is higher than 1.9.0.
+- An image has from 1 to 2^56 bytes, which are hashed as they arrive and not kept.
 - A device may be flashed with its current version or a lower one.
 - A device's flashes are numbered from 1. A chunk or a cancel for any but the one in progress is
   refused.
 - Refusals of a start or a continue come in this order: 404, `detached` or `already_flashing`,
   `cannot_continue`, and then `not_released` or `withdrawn`.
-- A flash can be continued however long ago it was cut off. The new flash's counts include what it
-  began with, also in the history.
+- A flash can be continued however long ago it was cut off. The new flash has the next number and
+  its own start time. Its counts include what it began with, also in the history.
 - A flash that was saved before there was a `last_chunk` has null, until it takes another chunk.
 - A rollback of a device's first flash leaves it with no firmware.
 - A detach of a detached device, or an attach of an attached one, succeeds and changes nothing. The

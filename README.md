@@ -114,6 +114,9 @@ with one version can both be up to date.
 | `GET /api/models/MODEL/releases` | Returns the `target`'s version, and the `releases`, highest first |
 | `POST /api/models/MODEL/releases/VERSION/withdraw` | Withdraws a release, and rolls back its flashes. A repeat changes nothing |
 
+A device's `is_old` is true unless it's `up_to_date`. Its `newest` is its model's target, or with no
+releases, the highest version that any device of that model is on.
+
 The last chunk ends the flash, and gets 200 even if the checksum is wrong, so **read its `outcome`.**
 That's null while a flash is in progress, and then `verified`, `checksum_mismatch`, `detached`,
 `canceled` or `withdrawn`. A refused request changes nothing, and its `error` says why:

@@ -1,7 +1,7 @@
 // The rules that every change to the stored data has to pass.
 //
 // Each rule is a function of the store before and after one change, with its helpers just below it.
-// Those do their own lookups, so that a slip in the routes' can't change a rule too.
+// The helpers do their own lookups, so that a slip in a route's lookup can't change a rule too.
 part of state
 
 pub State is saved_state.Stored {
